@@ -1,0 +1,122 @@
+// Where a moving unit of lemonade goes next, while the tank is held at one tilt.
+//
+// A unit falls if there's room below it. Otherwise it has landed on a *surface*: the squares at its
+// height that it can reach by running sideways, or by passing through lemonade that has filled the
+// squares below. If that surface has ways down, the unit is dealt to one of them. If it has none,
+// it's a pocket, and the unit is dealt to one of its squares and rests there.
+import ./deal { Deal }
+import ./grid { Edge, Side, Square, Tilt, is_open_step }
+
+// How many units fill a square.
+pub const square_capacity = 4
+
+pub type Flow {
+  pub readonly tilt: Tilt,
+  // A square is flooded once the whole of its surface is full. Only then does it bear any weight.
+  flooded: Set<Square> = Set(),
+  // These are keyed by the squares that they deal to.
+  overflows: Map<List<Square>, Deal> = Map(),
+  pockets: Map<List<Square>, Deal> = Map(),
+}
+
+pub data Move {
+  // Every square that the unit passes through, including the first and the last.
+  route: List<Square>,
+  comes_to_rest: Bool,
+}
+
+// The squares that a search has reached, each with the one that it came from.
+data Surface { squares: List<Square>, came_from: Map<Square, Square> }
+
+// A route runs between these squares without ever passing through a wall.
+pub spec fn is_route(walls: Set<Edge>, route: [Square], from: Square, to: Square) -> Bool {
+  route.size >= 1
+    and route[0] == from
+    and route[route.size - 1] == to
+    and every at in 1..route.size { is_open_step(walls, route[at - 1], route[at]) }
+}
+
+pub fn Flow.new(tilt: Tilt) -> Flow { Flow { tilt } }
+
+// Decides where the unit that's in this square goes, and counts it as having gone there.
+pub fn Flow.next_move(edit self, walls: Set<Edge>, from: Square) -> Move {
+  require from.is_inside()
+  claim result.route.size >= 1
+  claim is_route(walls, result.route, from, result.route[result.route.size - 1])
+
+  if @room_below(walls, from) is some(below) {
+    return Move { route: [from, below], comes_to_rest: false }
+  }
+
+  surface = @find_surface(walls, from)
+  squares = surface.squares.sorted_by(square => @tilt.on_screen(square).column)
+  ways_down = squares.filter(square => @is_way_down(walls, square))
+  is_pocket = ways_down.is_empty()
+  to = if is_pocket { @fill(squares) } else { @overflow(ways_down) }
+  Move { route: route_to(walls, surface.came_from, from, to), comes_to_rest: is_pocket }
+}
+
+fn Flow.room_below(self, walls: Set<Edge>, square: Square) -> Square? {
+  below = try grid.step(walls, square, @tilt.facing(:bottom))
+  if @flooded.has(below) { none } else { below }
+}
+
+fn Flow.is_way_down(self, walls: Set<Edge>, square: Square) -> Bool {
+  not square.is_inside() or @room_below(walls, square) is not none
+}
+
+fn Flow.find_surface(self, walls: Set<Edge>, start: Square) -> Surface {
+  claim every to, from in result.came_from { is_open_step(walls, from, to) }
+
+  var reached: List<Square> = [start], came_from = Map<Square, Square>(), done = 0
+  while reached.get(done) is some(square) {
+    invariant every to, from in came_from { is_open_step(walls, from, to) }
+
+    done += 1
+    if @is_way_down(walls, square) { continue }
+
+    for side in Side.all {
+      invariant every to, from in came_from { is_open_step(walls, from, to) }
+
+      // Lemonade is only pushed upward from under the surface.
+      if side is :top and not @flooded.has(square) { continue }
+      next = grid.step(walls, square, @tilt.facing(side)) else continue
+      if next == start or came_from.has(next) { continue }
+      came_from[next] = square
+      reached.push(next)
+    }
+  }
+
+  Surface { squares: reached.filter(square => not @flooded.has(square)), came_from }
+}
+
+fn Flow.overflow(edit self, ways_down: List<Square>) -> Square {
+  edit deal = @overflows.get_or_insert_by(ways_down, () => Deal.new(ways_down.size))
+  ways_down[deal.next()]
+}
+
+fn Flow.fill(edit self, squares: List<Square>) -> Square {
+  edit deal = @pockets.get_or_insert_by(squares, () => Deal.new(squares.size))
+  chosen = squares[deal.next()]
+  if deal.smallest_share() == square_capacity { @flooded.extend(squares) }
+  chosen
+}
+
+fn route_to(
+  walls: Set<Edge>,
+  came_from: Map<Square, Square>,
+  start: Square,
+  end: Square,
+) -> List<Square> {
+  proved require every to, from in came_from { is_open_step(walls, from, to) }
+  claim is_route(walls, result, start, end)
+
+  var route: List<Square> = [end]
+  while route[0] != start {
+    invariant route.size >= 1 and is_route(walls, route, route[0], end)
+
+    route.insert(0, came_from.get(route[0]) else panic("the search began at the start"))
+  }
+
+  route
+}
