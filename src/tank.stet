@@ -1,0 +1,122 @@
+// The tank and its lemonade. Each unit is tracked by itself, from the station to wherever it ends.
+import ./flow { Flow, is_route, square_capacity }
+import ./grid { Edge, Square, Tilt, Turn }
+
+pub type State = moving | resting | spilled(turn: Int)
+
+pub data Unit {
+  square: Square,
+  state: State,
+  // The squares that it passed through in the last tick, ending with the one that it's in.
+  trail: List<Square>,
+}
+
+pub type Tank {
+  // The tank's own walls, and the dividers.
+  pub readonly walls: Set<Edge>,
+  pub readonly starting_amount: Size,
+  pub readonly units: List<Unit>,
+  pub readonly turns_taken: Int = 0,
+  flow: Flow,
+}
+  // No lemonade appears or vanishes.
+  claim @units.size == @starting_amount
+  claim every unit in @units { (unit.state is :spilled(_)) == not unit.square.is_inside() }
+
+// Returns an upright tank in which these squares have just been filled.
+pub fn Tank.new(take walls: Set<Edge>, filled: [Square]) -> Tank {
+  require filled.all(square => square.is_inside())
+  claim result.starting_amount == filled.size * square_capacity
+  claim identical(result.walls, old walls)
+
+  units = List.filled_by(filled.size * square_capacity, at => {
+    square = filled[at / square_capacity]
+    Unit { square, state: :moving, trail: [square] }
+  })
+
+  Tank { walls, starting_amount: units.size, units, flow: Flow.new(Tilt {}) }
+}
+
+pub fn Tank.tilt(self) -> Tilt { @flow.tilt }
+
+pub fn Tank.amount_held(self) -> Size { @units.count(unit => unit.square.is_inside()) }
+
+pub fn Tank.amount_spilled(self) -> Size {
+  claim @amount_held() + result == @starting_amount
+
+  @units.count(unit => unit.state is :spilled(_))
+}
+
+pub fn Tank.amount_in(self, squares: [Square]) -> Size {
+  @units.count(unit => squares.has(unit.square))
+}
+
+pub fn Tank.is_settled(self) -> Bool { not @units.any(unit => unit.state is :moving) }
+
+// Turns the tank a quarter, which sets all of its lemonade moving.
+pub fn Tank.turn(edit self, turn: Turn) {
+  claim @starting_amount == old @starting_amount and identical(@walls, old @walls)
+
+  // The turn itself takes no unit anywhere.
+  claim every at in 0..@units.size { @units[at].square == (old @units)[at].square }
+
+  @turns_taken += 1
+  @flow = Flow.new(@flow.tilt.after(turn))
+  for edit unit in @units {
+    if unit.state is :resting { unit.state = :moving }
+    unit.trail = [unit.square]
+  }
+}
+
+// Gives each moving unit one move. The lowest go first, so that those above can land on them.
+pub fn Tank.tick(edit self) {
+  claim @starting_amount == old @starting_amount and identical(@walls, old @walls)
+
+  // Lemonade never crosses a wall or a divider.
+  claim every at in 0..@units.size {
+    is_route(@walls, @units[at].trail, (old @units)[at].square, @units[at].square)
+  }
+
+  var units = @units.map(unit => Unit { ..unit, trail: [unit.square] })
+  for at in @moving_order() {
+    invariant units.size == @units.size
+    invariant every unit in units { (unit.state is :spilled(_)) == not unit.square.is_inside() }
+    invariant every other in 0..units.size {
+      is_route(@walls, units[other].trail, @units[other].square, units[other].square)
+    }
+
+    unit = @units[at]
+    if unit.state is not :moving { continue }
+    units[at] = moved(unit, edit @flow, @walls, @turns_taken)
+  }
+
+  @units = units
+}
+
+pub fn Tank.settle(edit self) {
+  claim @starting_amount == old @starting_amount and identical(@walls, old @walls)
+  claim @is_settled()
+
+  while not @is_settled() { @tick() }
+}
+
+// Returns the positions in `units`, from the bottom of the screen up and from left to right.
+fn Tank.moving_order(self) -> List<Int> {
+  List.filled_by(@units.size, at => at).sorted_by(at => {
+    place = @flow.tilt.on_screen(@units[at].square)
+    (-place.row, place.column)
+  })
+}
+
+fn moved(unit: Unit, edit current: Flow, walls: Set<Edge>, turn: Int) -> Unit {
+  claim is_route(walls, result.trail, unit.square, result.square)
+  claim (result.state is :spilled(_)) == not result.square.is_inside()
+
+  move = current.next_move(walls, unit.square)
+  square = move.route[move.route.size - 1]
+  if not square.is_inside() {
+    return Unit { square, state: :spilled(turn), trail: move.route }
+  }
+
+  Unit { square, state: if move.comes_to_rest { :resting } else { :moving }, trail: move.route }
+}
