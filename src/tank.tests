@@ -1,5 +1,6 @@
 import random
 import ./grid { Side }
+import ./model { Model, Spot }
 
 fn at(column: grid.Coordinate, row: grid.Coordinate) -> Square { Square { column, row } }
 
@@ -126,5 +127,36 @@ test "in any tank, the lemonade soon comes to rest, level and supported" (seed: 
     expect tank.is_settled()
     expect_at_rest(tank)
     tank.turn(if rng.chance(0.7) { :clockwise } else { :counterclockwise })
+  }
+}
+
+fn spot_of(square: Square) -> Spot { (square.column, square.row) }
+
+fn model_of(walls: Set<Edge>, filled: [Square]) -> Model {
+  var pairs = Set<(Spot, Spot)>()
+  for edge in walls {
+    a = (edge.x / 2, edge.y / 2)
+    b = ((edge.x + 1) / 2, (edge.y + 1) / 2)
+    pairs.extend([(a, b), (b, a)])
+  }
+
+  Model { walls: pairs, moving: filled.flat_map(square => List.filled(4, spot_of(square))) }
+}
+
+test "every turn ends as it does in the plain model" (seed: u64) {
+  var rng = random.new(seed)
+  (walls, filled) = random_tank(edit rng)
+  var tank = Tank.new(walls, filled), plain = model_of(walls, filled)
+  for _ in 0..5 {
+    tank.settle()
+    plain.settle()
+    expect tank.amount_spilled() == plain.spilled
+    for square in grid.inside_squares() {
+      expect tank.amount_in([square]) == plain.amount_at(spot_of(tank.tilt().on_screen(square)))
+    }
+
+    is_clockwise = rng.chance(0.7)
+    tank.turn(if is_clockwise { :clockwise } else { :counterclockwise })
+    for _ in 0..if is_clockwise { 1 } else { 3 } { plain.turn_clockwise() }
   }
 }
