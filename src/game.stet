@@ -1,0 +1,82 @@
+// One attempt at a puzzle: the player's dividers, and how far along the ride they are.
+import ./grid { Edge }
+import ./puzzle { Puzzle }
+import ./tank { Tank }
+
+pub table Refusal | message: Str {
+  not_a_slot      | "There's already a wall there."
+  out_of_dividers | "No dividers left. Pick one up first."
+}
+
+pub type Game {
+  pub readonly puzzle: Puzzle,
+  pub readonly dividers: List<Edge>,
+  // The tank in the station, and after each turn.
+  pub readonly stops: List<Tank>,
+  // The stop that's being looked at, and the furthest that has been with these dividers.
+  pub readonly turn: Size,
+  pub readonly furthest_turn: Size,
+}
+  // Every stop belongs to the dividers that are in the tank now.
+  claim identical(@stops, @puzzle.course.ride(@dividers))
+  claim @turn <= @furthest_turn <= @puzzle.course.turns.size
+  claim @dividers.size <= @puzzle.solution.size
+  claim every edge in @dividers { @puzzle.course.is_slot(edge) }
+
+pub fn Game.new(take puzzle: Puzzle) -> Game {
+  dividers = List<Edge>()
+  Game { stops: puzzle.course.ride(dividers), puzzle, dividers, turn: 0, furthest_turn: 0 }
+}
+
+pub fn Game.last_turn(self) -> Size { @puzzle.course.turns.size }
+
+pub fn Game.spare_dividers(self) -> Size { @puzzle.allowance() - @dividers.size }
+
+// Places a divider here, or picks up the one that's here. Either starts the ride again.
+pub fn Game.toggle_divider(edit self, edge: Edge) {
+  claim identical(@puzzle, old @puzzle)
+  claim succeeds
+    == ((old @dividers).has(edge)
+      or (@puzzle.course.is_slot(edge) and old @dividers.size < @puzzle.solution.size))
+  claim if fails { identical(self, old self) }
+  claim if succeeds {
+    every other: Edge {
+      @dividers.has(other) == ((old @dividers).has(other) != (other == edge))
+    }
+  }
+
+  if @dividers.has(edge) { return @rebuild(@dividers.filter(other => other != edge)) }
+  if not @puzzle.course.is_slot(edge) { fail Refusal.not_a_slot }
+  if @spare_dividers() == 0 { fail Refusal.out_of_dividers }
+  @rebuild(@dividers + [edge])
+}
+
+pub fn Game.clear_dividers(edit self) { @rebuild([]) }
+
+fn Game.rebuild(edit self, take dividers: List<Edge>) {
+  proved require dividers.size <= @puzzle.solution.size
+  proved require every edge in dividers { @puzzle.course.is_slot(edge) }
+
+  @stops = @puzzle.course.ride(dividers)
+  @dividers = dividers
+  @turn = 0
+  @furthest_turn = 0
+}
+
+// Goes back or forward to the tank as it is after this many turns.
+pub fn Game.go_to(edit self, turn: Size) {
+  require turn <= @last_turn()
+  claim @turn == turn
+  claim identical(@stops, old @stops) and @dividers == old @dividers
+  claim identical(@puzzle, old @puzzle)
+
+  @turn = turn
+  @furthest_turn = max(@furthest_turn, turn)
+}
+
+pub fn Game.is_won(self) -> Bool {
+  claim result
+    == (@turn == @puzzle.course.turns.size and @puzzle.course.served(@dividers) == @puzzle.order)
+
+  @turn == @last_turn() and @puzzle.course.amounts_in_cups(@stops[@turn]) == @puzzle.order
+}

@@ -1,0 +1,53 @@
+import ./grid { Edge }
+
+fn each_puzzle() -> Puzzle {
+  rides = all()
+  rides[each(0..rides.size)].puzzle
+}
+
+test "the orders are the ones that the rides were designed for" {
+  expect all().map(ride => ride.puzzle.order)
+    == [[8, 8], [12], [0, 12, 12], [12, 12], [8, 4, 8], [8, 8], [4, 16, 4], [4, 12, 16], [7, 5, 4]]
+}
+
+test "every ride goes upside down, ends upright, and has a digit key for each turn" {
+  track = each_puzzle().course
+  tilts = track.ride([]).map(stop => stop.tilt().quarters)
+  expect tilts.has(2) and tilts.last() == 0 and track.turns.size <= 9
+}
+
+test "the lemonade starts where it's drawn, wherever a divider is put" {
+  track = each_puzzle().course
+  for edge in track.slots() {
+    station = track.ride([edge])[0]
+    expect track.filled.all(square => station.amount_in([square]) == 4)
+  }
+}
+
+test "every cup is walled in below and at its sides" {
+  track = each_puzzle().course
+  for cup in track.cups {
+    for square in cup.squares {
+      for side in [grid.Side.left, grid.Side.right, grid.Side.bottom] {
+        expect track.walls.has(square.edge(side)) or cup.squares.has(square.beside(side))
+      }
+    }
+  }
+}
+
+// Returns whether adding up to `spare` of these slots to the layout can fill the order.
+fn can_fill(riddle: Puzzle, layout: List<Edge>, slots: [Edge], spare: Int) -> Bool {
+  if riddle.course.served(layout) == riddle.order { return true }
+  if spare == 0 { return false }
+  for at, edge in slots {
+    if can_fill(riddle, layout + [edge], slots[at + 1..], spare - 1) { return true }
+  }
+
+  false
+}
+
+test "no ride can be won with a divider to spare" {
+  set_time_limit(120s)
+  riddle = each_puzzle()
+  expect not can_fill(riddle, [], riddle.course.slots(), riddle.allowance() - 1)
+}
