@@ -17,15 +17,15 @@ pub data Course {
 //
 //     - or |    a wall
 //     ~         a square that starts full
-//     A to D    a square of that cup, or in lower case, one that also starts full
+//     A to C    a square of that cup, or in lower case, one that also starts full
 //     *         a divider, which isn't part of the course (see `dividers_in`)
 pub fn Course.new(drawing: Str, take turns: List<Turn>) -> Course {
   var filled = List<Square>(), cups = List<Cup>()
   for square in grid.inside_squares() {
-    if mark_on(drawing, square) is '~' | 'a'..='d' { filled.push(square) }
+    if mark_on(drawing, square) is '~' | 'a'..='c' { filled.push(square) }
   }
 
-  for label in "ABCD".bytes {
+  for label in "ABC".bytes {
     squares =
       grid.inside_squares().filter(square => mark_on(drawing, square).upper_ascii() == label)
     if not squares.is_empty() { cups.push(Cup { label: Char(label), squares }) }

@@ -53,6 +53,8 @@ pub fn Edge.is_inside(self) -> Bool {
   2 <= @x <= 2 * span and 2 <= @y <= 2 * span and (@x + @y) % 2 == 1
 }
 
+pub fn Edge.is_flat(self) -> Bool { @x % 2 == 0 }
+
 pub fn Tilt.after(self, turn: Turn) -> Tilt {
   Tilt { quarters: (@quarters + if turn is :clockwise { 1 } else { 3 }) % 4 }
 }
@@ -70,6 +72,12 @@ pub fn Tilt.on_screen(self, square: Square) -> Square {
     2 => Square { column: far - square.column, row: far - square.row }
     else => Square { column: square.row, row: far - square.column }
   }
+}
+
+pub fn Tilt.edge_on_screen(self, edge: Edge) -> Edge {
+  var place = edge
+  for _ in 0..@quarters { place = Edge { x: 2 * far - place.y, y: place.x } }
+  place
 }
 
 // Two squares touch, and no wall stands between them.

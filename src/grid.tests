@@ -20,6 +20,7 @@ test "a step toward a side of the screen is drawn on that side" {
   side = each(Side.all)
   for square in inside_squares() {
     expect tilt.on_screen(square.beside(tilt.facing(side))) == tilt.on_screen(square).beside(side)
+    expect tilt.edge_on_screen(square.edge(tilt.facing(side))) == tilt.on_screen(square).edge(side)
   }
 }
 

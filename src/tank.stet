@@ -51,6 +51,20 @@ pub fn Tank.amount_in(self, squares: [Square]) -> Size {
   @units.count(unit => squares.has(unit.square))
 }
 
+pub fn Tank.resting_in(self, square: Square) -> Size {
+  @units.count(unit => unit.square == square and unit.state is :resting)
+}
+
+// Returns how much has escaped since the latest turn began, by the square outside each gap.
+pub fn Tank.leaks(self) -> Map<Square, Int> {
+  var amounts = Map<Square, Int>()
+  for unit in @units {
+    if unit.state == :spilled(@turns_taken) { amounts.increment(unit.square) }
+  }
+
+  amounts
+}
+
 pub fn Tank.is_settled(self) -> Bool { not @units.any(unit => unit.state is :moving) }
 
 // Turns the tank a quarter, which sets all of its lemonade moving.

@@ -1,0 +1,60 @@
+// Square pixels for the terminal, two to a character, so that the tank keeps its shape as it turns.
+import extra/tui { Color, Frame, Style }
+
+// When two pixels share a character, the later paint here is the glyph and the other is its
+// background. `solid` is the glyph when both are the same, so the picture reads without color too.
+pub table Paint | color: Color   | solid: Str {
+  nothing       | :usual         | " "
+  air           | :numbered(234) | " "
+  cup_a         | :numbered(17)  | " "
+  cup_b         | :numbered(22)  | " "
+  cup_c         | :numbered(53)  | " "
+  guide         | :numbered(239) | "█"
+  lemonade      | :numbered(220) | "▒"
+  stream        | :numbered(228) | "░"
+  divider       | :numbered(205) | "▓"
+  wall          | :numbered(250) | "█"
+  cursor        | :numbered(51)  | "█"
+}
+
+pub type Bitmap { width: Size, height: Size, pixels: List<Paint> }
+
+pub fn Bitmap.new(width: Size, height: Size) -> Bitmap {
+  Bitmap { width, height, pixels: List.filled(width * height, Paint.nothing) }
+}
+
+fn Bitmap.covers(self, x: Int, y: Int) -> Bool { 0 <= x < @width and 0 <= y < @height }
+
+pub fn Bitmap.paint_at(self, x: Int, y: Int) -> Paint {
+  if @covers(x, y) { @pixels[y * @width + x] } else { :nothing }
+}
+
+// Paints as much of a rectangle as is on the bitmap.
+pub fn Bitmap.fill(edit self, left: Int, top: Int, width: Int, height: Int, paint: Paint) {
+  for y in top..top + height {
+    for x in left..left + width {
+      if @covers(x, y) { @pixels[y * @width + x] = paint }
+    }
+  }
+}
+
+pub fn Bitmap.draw(self, edit frame: Frame) {
+  for row in 0..@height.ceil_div(2) {
+    for column in 0..@width {
+      (glyph, style) = character(@paint_at(column, 2 * row), @paint_at(column, 2 * row + 1))
+      frame.put(column, row, glyph, style)
+    }
+  }
+}
+
+fn character(upper: Paint, lower: Paint) -> (Str, Style) {
+  if upper == lower {
+    return (upper.solid, Style { color: upper.color, background: upper.color })
+  }
+
+  if Int(upper) > Int(lower) {
+    return ("▀", Style { color: upper.color, background: lower.color })
+  }
+
+  ("▄", Style { color: lower.color, background: upper.color })
+}

@@ -1,0 +1,32 @@
+import ./rides
+
+fn text_at(ride: Size, turn: Size) -> Text {
+  riddle = rides.all()[ride].puzzle
+  var frame = Frame.new((columns, rows))
+  draw(edit frame, riddle.course, riddle.course.ride(riddle.solution)[turn])
+  frame.text()
+}
+
+test "upside down, the divider holds its pool and the rest is shown leaving the gap" {
+  expect text_at(1, 2).lines()[17..].map(line => line.trim_end()) == [
+    "     █▒▒▒▒▒▒▒▒▒▒▒▒▒▒▒▒▒▓                 █",
+    "     █▒▒12▒▒▒▒▒▒▒▒▒▒▒▒▒▓                 █",
+    "     █▄▄▄▄▄▄▄▄▄▄▄▄▄▄▄▄▄▄ ▄▄▄ ▄▄▄▄▄▄▄▄▄▄▄▄█",
+    "                         ░░░",
+    "                         -20",
+  ]
+}
+
+test "the numbers in the picture are all that's in the tank, and all that left on that turn" {
+  ride = each(0..rides.all().size)
+  riddle = rides.all()[ride].puzzle
+  var spilled_before = 0
+  for turn, stop in riddle.course.ride(riddle.solution) {
+    numbers = text_at(ride, turn).bytes
+      .split_where(byte => not (byte.is_digit() or byte == '-'))
+      .filter_map(digits => digits.to_int())
+    expect numbers.filter(number => number > 0).sum() == stop.amount_held()
+    expect numbers.filter(number => number < 0).sum() == spilled_before - stop.amount_spilled()
+    spilled_before = stop.amount_spilled()
+  }
+}
