@@ -30,6 +30,8 @@ pub fn Game.new(take puzzle: Puzzle) -> Game {
 
 pub fn Game.last_turn(self) -> Size { @puzzle.course.turns.size }
 
+pub fn Game.tank(self) -> read Tank { @stops[@turn] }
+
 pub fn Game.spare_dividers(self) -> Size { @puzzle.allowance() - @dividers.size }
 
 // Places a divider here, or picks up the one that's here. Either starts the ride again.

@@ -24,8 +24,9 @@ table thickness(units: Int) -> Int {
   else => 5
 }
 
-pub fn draw(edit frame: Frame, track: Course, riding: Tank) {
-  pixels = paint_tank(track, riding)
+pub fn draw(edit frame: Frame, track: Course, riding: Tank, cursor: Edge?) {
+  var pixels = paint_tank(track, riding)
+  if cursor is some(edge) { paint_dashes(edit pixels, riding.tilt(), edge, :cursor) }
   pixels.draw(edit frame)
   label_cups(edit frame, pixels, track, riding.tilt())
   label_pools(edit frame, riding)
@@ -99,6 +100,18 @@ fn paint_edge(edit pixels: Bitmap, tilt: Tilt, edge: Edge, paint: Paint) {
     pixels.fill(x - pitch / 2, y, pitch + 1, 1, paint)
   } else {
     pixels.fill(x, y - pitch / 2, 1, pitch + 1, paint)
+  }
+}
+
+// Marks an edge, and leaves whatever is there showing between the dashes.
+fn paint_dashes(edit pixels: Bitmap, tilt: Tilt, edge: Edge, paint: Paint) {
+  (x, y, is_flat) = place_edge(tilt, edge)
+  for along in [-2, 0, 2] {
+    if is_flat {
+      pixels.fill(x + along, y, 1, 1, paint)
+    } else {
+      pixels.fill(x, y + along, 1, 1, paint)
+    }
   }
 }
 

@@ -3,7 +3,7 @@ import ./rides
 fn text_at(ride: Size, turn: Size) -> Text {
   riddle = rides.all()[ride].puzzle
   var frame = Frame.new((columns, rows))
-  draw(edit frame, riddle.course, riddle.course.ride(riddle.solution)[turn])
+  draw(edit frame, riddle.course, riddle.course.ride(riddle.solution)[turn], none)
   frame.text()
 }
 

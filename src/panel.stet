@@ -1,0 +1,101 @@
+// The panel beside the tank: the order, and a log of where the lemonade was after each turn.
+import extra/term_ui as ui
+import extra/tui { Run, Style }
+import ./app { App }
+import ./bitmap { Paint }
+import ./game { Game }
+import ./picture
+
+pub const columns = 32
+
+pub const lemon = Style { color: :yellow, bold: true }
+pub const good = Style { color: :green, bold: true }
+pub const bad = Style { color: :red, bold: true }
+pub const quiet = Style { dim: true }
+
+// The log's first column, and each of its numbers.
+const heading_width = 8
+const number_width = 4
+
+pub fn show(state: App) {
+  attempt = state.attempt()
+  riding = attempt.game.tank()
+  ui.column(width: :fixed(columns), () => {
+    ui.label("Lemonade Through the Corkscrew", style: lemon)
+    ui.styled_text(progress(state))
+    ui.label("")
+    ui.label("{state.current + 1}. {attempt.name}", style: Style { bold: true })
+    ui.column(height: :fixed(2), () => ui.text(attempt.advice))
+    ui.label("")
+    ui.styled_text(divider_rack(attempt.game))
+    ui.label("")
+    ride_log(attempt.game)
+    ui.label("")
+    ui.label(
+      "{riding.amount_held()} in tank + {riding.amount_spilled()} spilled = {riding.starting_amount}"
+    )
+  })
+}
+
+fn progress(state: App) -> List<Run> {
+  var runs = List<Run>()
+  for at, attempt in state.attempts {
+    mark = if attempt.was_won { "★" } else { "{at + 1}" }
+    style = if attempt.was_won { lemon } else { Style {} }
+    runs.push(Run { text: if at == state.current { "[{mark}]" } else { " {mark} " }, style })
+  }
+
+  runs
+}
+
+fn divider_rack(playing: Game) -> List<Run> {
+  [
+    Run { text: "Dividers left: {playing.spare_dividers()} " },
+    Run {
+      text: " ━━━".repeat(playing.spare_dividers()),
+      style: Style { color: Paint.divider.color },
+    },
+    Run { text: " ───".repeat(playing.dividers.size), style: quiet },
+  ]
+}
+
+fn ride_log(playing: Game) {
+  var header: List<Run> = [Run { text: "  turn".pad_end(heading_width), style: quiet }]
+  for at, cup in playing.puzzle.course.cups {
+    header.push(Run { text: "  " })
+    header.push(Run { text: " {cup.label}", style: picture.cup_style(at) })
+  }
+
+  ui.styled_text(header + [Run { text: "  rest spill", style: quiet }])
+  for turn in 0..=playing.last_turn() { ui.styled_text(log_row(playing, turn)) }
+  order = playing.puzzle.order.map(amount => number(amount, lemon))
+  ui.styled_text([Run { text: "  order".pad_end(heading_width), style: lemon }] + order)
+}
+
+fn log_row(playing: Game, turn: Size) -> List<Run> {
+  track = playing.puzzle.course
+  style = Style { bold: turn == playing.turn, dim: turn > playing.furthest_turn }
+  pointer = if turn == playing.turn { "▸" } else { " " }
+  arrow = if turn == 0 { "·" } else if track.turns[turn - 1] is :clockwise { "↻" } else { "↺" }
+  var runs: List<Run> = [Run { text: "{pointer} {turn} {arrow}   ", style }]
+  if turn > playing.furthest_turn { return runs }
+
+  stop = playing.stops[turn]
+  amounts = track.amounts_in_cups(stop)
+  for at, amount in amounts {
+    verdict = if amount == playing.puzzle.order[at] { good } else { bad }
+    runs.push(number(amount, if turn == playing.last_turn() { verdict } else { style }))
+  }
+
+  runs.push(Run { text: "{stop.amount_held() - amounts.sum()}".pad_start(6), style })
+  leaked = stop.leaks().values().sum()
+  if leaked > 0 {
+    runs.push(Run { text: "-{leaked}".pad_start(6), style: bad })
+  }
+
+  runs
+}
+
+fn number(amount: Int, style: Style) -> Run {
+  Run { text: "{amount}".pad_start(number_width), style }
+}
