@@ -2,6 +2,7 @@
 import extra/tui { Frame, Style }
 import ./bitmap { Bitmap, Paint }
 import ./course { Course }
+import ./flow { square_capacity }
 import ./grid { Edge, Side, Square, Tilt }
 import ./tank { Tank }
 
@@ -15,14 +16,6 @@ const margin_left = 5
 const margin_top = 3
 
 const cup_paints: List<Paint> = [:cup_a, :cup_b, :cup_c]
-
-// How many pixels deep or wide this many units are, in one square.
-table thickness(units: Int) -> Int {
-  1    => 1
-  2    => 3
-  3    => 4
-  else => 5
-}
 
 pub fn draw(edit frame: Frame, track: Course, riding: Tank, cursor: Edge?) {
   var pixels = paint_tank(track, riding)
@@ -69,11 +62,12 @@ fn paint_tank(track: Course, riding: Tank) -> Bitmap {
 
 // This runs over the lines between squares, so the walls have to be painted after it.
 fn paint_lemonade(edit pixels: Bitmap, riding: Tank) {
-  for square in grid.inside_squares() {
-    amount = riding.resting_in(square)
-    if amount == 0 { continue }
-    (x, y) = corner(riding.tilt(), square)
-    pixels.fill(x, y + pitch - thickness(amount), pitch + 1, thickness(amount) + 1, :lemonade)
+  for pool in pools(riding) {
+    for square in pool {
+      (x, y) = corner(riding.tilt(), square)
+      deep = depth(riding, pool, square)
+      pixels.fill(x, y + pitch - deep, pitch + 1, deep + 1, :lemonade)
+    }
   }
 
   for square, _ in riding.leaks() {
@@ -84,6 +78,15 @@ fn paint_lemonade(edit pixels: Bitmap, riding: Tank) {
       pixels.fill(x, y + pitch - 1, pitch + 1, 2, :stream)
     }
   }
+}
+
+// Returns how many pixels deep the pool is in this square. Odd units are averaged over their row,
+// so that the surface is flat.
+fn depth(riding: Tank, pool: [Square], square: Square) -> Int {
+  row = riding.tilt().on_screen(square).row
+  level = pool.filter(other => riding.tilt().on_screen(other).row == row)
+  units = level.sum(other => riding.resting_in(other))
+  (pitch - 1) * units / (square_capacity * level.size)
 }
 
 // Returns the pixel in the middle of an edge, and whether the edge lies flat on the screen.
@@ -117,7 +120,7 @@ fn paint_dashes(edit pixels: Bitmap, tilt: Tilt, edge: Edge, paint: Paint) {
 
 fn label_cups(edit frame: Frame, pixels: Bitmap, track: Course, tilt: Tilt) {
   for at, cup in track.cups {
-    (x, y) = corner(tilt, cup.squares[0])
+    (x, y) = cup.squares.map(square => corner(tilt, square)).min() else panic("a cup has a square")
     is_wet = pixels.paint_at(x + 1, y + 2) is :lemonade
     frame.put(x + 1, (y + 1) / 2, "{cup.label}", if is_wet { on_lemonade } else { cup_style(at) })
   }

@@ -30,3 +30,8 @@ test "the numbers in the picture are all that's in the tank, and all that left o
     spilled_before = stop.amount_spilled()
   }
 }
+
+test "a pool whose units don't divide evenly is drawn flat" {
+  expect text_at(0, 2).lines()[18..20].map(line => line.trim_end())
+    == ["     █  8                                █", "     █▄▄▄▄▄▄▄▄▄▄▄▄▄▄▄▄▄▄▄▄▄▄▄▄▄▄▄▄▄▄▄▄▄▄▄█"]
+}
