@@ -1,6 +1,7 @@
 // The state of the interface, and what the player can do to it. It knows nothing about the screen.
 import ./game { Game }
 import ./grid { Edge, Side }
+import ./motion { Motion }
 import ./rides
 
 // A ride, and the player's work on it.
@@ -11,6 +12,8 @@ pub type App {
   pub readonly current: Size = 0,
   // This is fixed to the tank, so it stays on its edge through a turn.
   pub readonly cursor: Edge = Edge { x: 6, y: 7 },
+  // The turn that's being watched. The game stays at the stop before it until it's over.
+  pub readonly motion: Motion? = none,
   // What the last key couldn't do.
   pub notice: Text = "",
   pub is_showing_rules: Bool = false,
@@ -63,7 +66,19 @@ pub fn App.go_to(edit self, turn: Size) {
 }
 
 pub fn App.take_turn(edit self) {
-  if @game().turn < @game().last_turn() { @go_to(@game().turn + 1) }
+  turn = @game().puzzle.course.turns.get(@game().turn) else return
+  @motion = Motion.new(@game().tank(), turn)
+}
+
+pub fn App.next_frame(edit self) {
+  edit watched = @motion else return
+  watched.next_frame()
+  if watched.is_over() { @finish_motion() }
+}
+
+// Skips to the end of the turn that's being watched. Call this before any other action.
+pub fn App.finish_motion(edit self) {
+  if @motion.take() is not none { @go_to(@game().turn + 1) }
 }
 
 pub fn App.rewind(edit self) {

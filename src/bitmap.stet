@@ -38,6 +38,29 @@ pub fn Bitmap.fill(edit self, left: Int, top: Int, width: Int, height: Int, pain
   }
 }
 
+// Returns the picture turned clockwise around a pixel. It shrinks as it goes, so that the corners
+// of an upright square stay within that square's height.
+pub fn Bitmap.swung(self, degrees: Int, center_x: Int, center_y: Int) -> Bitmap {
+  angle = F64(degrees).to_radians()
+  shrink = angle.cos().abs() + angle.sin().abs()
+  (cos, sin) = (shrink * angle.cos(), shrink * angle.sin())
+  var turned = Bitmap.new(@width, @height)
+  for at, edit pixel in turned.pixels {
+    // Taking the strongest of several samples keeps thin walls unbroken.
+    for (nudge_x, nudge_y) in [(-0.2, -0.2), (0.2, -0.2), (-0.2, 0.2), (0.2, 0.2)] {
+      x = F64(at % @width - center_x) + nudge_x
+      y = F64(at / @width - center_y) + nudge_y
+      sample =
+        @paint_at(center_x + nearest(x * cos + y * sin), center_y + nearest(y * cos - x * sin))
+      if Int(sample) > Int(pixel) { pixel = sample }
+    }
+  }
+
+  turned
+}
+
+fn nearest(position: F64) -> Int { position.round().to_int() else panic("a position is small") }
+
 pub fn Bitmap.draw(self, edit frame: Frame) {
   for row in 0..@height.ceil_div(2) {
     for column in 0..@width {

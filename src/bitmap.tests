@@ -17,3 +17,9 @@ test "a rectangle that runs off one side doesn't come back on the other" {
   bitmap.fill(2, -1, 5, 2, :wall)
   expect text_of(bitmap) == "  ▀"
 }
+
+test "a quarter swing clockwise takes the top to the right" {
+  var bitmap = Bitmap.new(3, 4)
+  bitmap.fill(0, 0, 3, 1, :wall)
+  expect text_of(bitmap.swung(90, 1, 1)) == "  █\n  ▀"
+}

@@ -28,6 +28,12 @@ pub fn draw(edit frame: Frame, track: Course, riding: Tank, cursor: Edge?) {
   }
 }
 
+// Draws the tank partway through a swing, when there's no room for labels.
+pub fn draw_swung(edit frame: Frame, track: Course, riding: Tank, degrees: Int) {
+  half = pitch * grid.span / 2
+  paint_tank(track, riding).swung(degrees, margin_left + half, margin_top + half).draw(edit frame)
+}
+
 pub fn cup_style(cup: Size) -> Style {
   Style { color: :numbered(255), background: cup_paints[cup].color, bold: true }
 }
@@ -54,10 +60,38 @@ fn paint_tank(track: Course, riding: Tank) -> Bitmap {
     pixels.fill(x, y, 1, 1, :guide)
   }
 
+  paint_streams(edit pixels, riding)
   paint_lemonade(edit pixels, riding)
   for edge in riding.walls { paint_edge(edit pixels, tilt, edge, :divider) }
   for edge in track.walls { paint_edge(edit pixels, tilt, edge, :wall) }
   pixels
+}
+
+// A unit that has just run sideways is a film along its route. Any other is part of a falling
+// stream.
+fn paint_streams(edit pixels: Bitmap, riding: Tank) {
+  tilt = riding.tilt()
+  var falling = Map<Square, Int>()
+  for unit in riding.units {
+    if unit.state is not :moving { continue }
+    row = tilt.on_screen(unit.square).row
+    run = unit.trail.filter(square => tilt.on_screen(square).row == row)
+    if run.size == 1 {
+      falling.increment(unit.square)
+      continue
+    }
+
+    for square in run {
+      (x, y) = corner(tilt, square)
+      pixels.fill(x, y + pitch - 2, pitch + 1, 2, :stream)
+    }
+  }
+
+  for square, units in falling {
+    (x, y) = corner(tilt, square)
+    width = if units >= square_capacity { pitch + 1 } else { units + 1 }
+    pixels.fill(x + (pitch + 1 - width) / 2, y, width, pitch + 1, :stream)
+  }
 }
 
 // This runs over the lines between squares, so the walls have to be painted after it.

@@ -1,8 +1,9 @@
 // What the screen shows, and what each key does.
 import extra/term_ui as ui
-import extra/tui { Key, Run, Style }
+import extra/tui { Frame, Key, Run, Style }
 import ./app { App }
 import ./game { Game }
+import ./motion
 import ./panel
 import ./picture
 
@@ -48,6 +49,8 @@ pub fn show(edit state: App) {
     }
   })
 
+  if state.motion is not none and ui.every("frame", motion.frame_time) { state.next_frame() }
+
   ui.intercept_keys(event => {
     :key(key, :plain) = event else return false
     if key is :char('q') { ui.quit() } else { press(edit state, key) }
@@ -57,6 +60,7 @@ pub fn show(edit state: App) {
 
 fn press(edit state: App, key: Key) {
   state.notice.clear()
+  state.finish_motion()
   if state.is_showing_rules {
     state.is_showing_rules = false
     return
@@ -81,12 +85,8 @@ fn press(edit state: App, key: Key) {
 }
 
 fn board(state: App) {
-  playing = state.game()
   ui.row(height: :fixed(picture.rows), gap: 1, () => {
-    ui.canvas(width: :fixed(picture.columns), (edit frame) => {
-      picture.draw(edit frame, playing.puzzle.course, playing.tank(), state.cursor)
-    })
-
+    ui.canvas(width: :fixed(picture.columns), (edit frame) => draw_tank(edit frame, state))
     panel.show(state)
   })
 
@@ -98,6 +98,17 @@ fn board(state: App) {
       Run { text: " {action} ", style: panel.quiet },
     ]
   }))
+}
+
+fn draw_tank(edit frame: Frame, state: App) {
+  track = state.game().puzzle.course
+  watched =
+    state.motion else return picture.draw(edit frame, track, state.game().tank(), state.cursor)
+  if watched.swing() == 0 {
+    picture.draw(edit frame, track, watched.tank, none)
+  } else {
+    picture.draw_swung(edit frame, track, watched.tank, watched.swing())
+  }
 }
 
 fn status(state: App) -> (Text, Style) {
@@ -118,6 +129,7 @@ fn status(state: App) -> (Text, Style) {
   }
 
   way = playing.puzzle.course.turns[playing.turn]
+  if state.motion is not none { return ("Turning {way.name}.", Style {}) }
   ("Next is a quarter turn {way.name}.", Style {})
 }
 

@@ -27,6 +27,26 @@ test "a ride is won at its last turn, and keeps its star" {
   expect screen_after("{first_solution}4cn").contains("★ [2]")
 }
 
+test "a turn plays by itself, and the win waits for the lemonade to stop" {
+  var state = App.new(), session = ui.Session.new((80, 24))
+  session.send_keys("{first_solution}3\r")
+  var screens: List<Text> = [render(edit session, edit state)]
+  while session.next_timeout() is some(wait) {
+    expect not screens[screens.size - 1].contains("Order filled")
+    session.advance(wait)
+    screens.push(render(edit session, edit state))
+  }
+
+  expect Set.of(screens).size > 12
+  expect screens.last() == screen_after("{first_solution}4")
+}
+
+test "a key that's typed during a turn acts after it" {
+  expect screen_after("\r\r\r\r\r") == screen_after("4")
+  expect screen_after("\r\r,") == screen_after("21")
+  expect screen_after("\rnp") == screen_after("1")
+}
+
 test "a wrong ending says what's wrong with each cup" {
   expect screen_after("4").contains("A is 8 over, B is 8 short.")
 }
