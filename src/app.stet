@@ -1,11 +1,14 @@
 // The state of the interface, and what the player can do to it. It knows nothing about the screen.
+import random
 import ./game { Game }
 import ./grid { Edge, Side }
 import ./motion { Motion }
-import ./rides
+import ./rides { Ride }
 
 // A ride, and the player's work on it.
-pub data Attempt { name: Text, advice: Text, game: Game, was_won: Bool = false }
+pub data Attempt { ride: Ride, game: Game, was_won: Bool = false }
+
+pub fn Attempt.has_house_order(self) -> Bool { @game.puzzle.order == @ride.puzzle.order }
 
 pub type App {
   pub readonly attempts: List<Attempt>,
@@ -14,17 +17,16 @@ pub type App {
   pub readonly cursor: Edge = Edge { x: 6, y: 7 },
   // The turn that's being watched. The game stays at the stop before it until it's over.
   pub readonly motion: Motion? = none,
-  // What the last key couldn't do.
+  // The answer to the last key, such as a tip or a refusal.
   pub notice: Text = "",
   pub is_showing_rules: Bool = false,
+  rng: random.Rng,
 }
 
-pub fn App.new() -> App {
-  App {
-    attempts: rides.all().map(ride => {
-      Attempt { name: ride.name, advice: ride.advice, game: Game.new(ride.puzzle) }
-    }),
-  }
+// The seed chooses the new orders.
+pub fn App.new(seed: u64) -> App {
+  attempts = rides.all().map(ride => Attempt { ride, game: Game.new(ride.puzzle) })
+  App { attempts, rng: random.new(seed) }
 }
 
 pub fn App.attempt(self) -> read Attempt { @attempts[@current] }
@@ -33,6 +35,20 @@ pub fn App.game(self) -> read Game { @attempts[@current].game }
 
 // Goes this many rides along, wrapping around at either end.
 pub fn App.change_ride(edit self, by: Int) { @current = (@current + by).floor_mod(@attempts.size) }
+
+pub fn App.take_new_order(edit self) {
+  edit attempt = @attempts[@current]
+  if attempt.game.puzzle.with_new_order(edit @rng) is some(fresh) {
+    attempt.game = Game.new(fresh)
+  } else {
+    @notice = "Nobody is waiting to order. Try again."
+  }
+}
+
+pub fn App.take_house_order(edit self) {
+  edit attempt = @attempts[@current]
+  if not attempt.has_house_order() { attempt.game = Game.new(attempt.ride.puzzle) }
+}
 
 // Moves the cursor one square toward this side of the screen, unless that would leave the tank.
 pub fn App.move_cursor(edit self, screen_side: Side) {
@@ -52,6 +68,17 @@ pub fn App.toggle_divider(edit self) {
   @attempts[@current].game.toggle_divider(@cursor) catch refusal { @notice = refusal.message }
 }
 
+// Points the cursor at a divider from the layout that the order came from, if one is missing.
+pub fn App.give_tip(edit self) {
+  missing = @game().puzzle.solution.filter(edge => not @game().dividers.has(edge))
+  if missing.first() is some(edge) {
+    @cursor = edge
+    @notice = "Tip: one way to fill this order has a divider at the cursor."
+  } else {
+    @notice = "Tip: your dividers are right. Ride to the end."
+  }
+}
+
 pub fn App.clear_dividers(edit self) { @attempts[@current].game.clear_dividers() }
 
 pub fn App.go_to(edit self, turn: Size) {
@@ -62,7 +89,7 @@ pub fn App.go_to(edit self, turn: Size) {
   }
 
   attempt.game.go_to(turn)
-  if attempt.game.is_won() { attempt.was_won = true }
+  if attempt.game.is_won() and attempt.has_house_order() { attempt.was_won = true }
 }
 
 pub fn App.take_turn(edit self) {

@@ -20,12 +20,18 @@ const number_width = 4
 pub fn show(state: App) {
   attempt = state.attempt()
   riding = attempt.game.tank()
+  advice = if attempt.has_house_order() {
+    attempt.ride.advice
+  } else {
+    "A special order. Press O for the house order."
+  }
+
   ui.column(width: :fixed(columns), () => {
     ui.label("Lemonade Through the Corkscrew", style: lemon)
     ui.styled_text(progress(state))
     ui.label("")
-    ui.label("{state.current + 1}. {attempt.name}", style: Style { bold: true })
-    ui.column(height: :fixed(2), () => ui.text(attempt.advice))
+    ui.label("{state.current + 1}. {attempt.ride.name}", style: Style { bold: true })
+    ui.column(height: :fixed(2), () => ui.text(advice))
     ui.label("")
     ui.styled_text(divider_rack(attempt.game))
     ui.label("")

@@ -1,4 +1,5 @@
 // A course and an order to fill. Nobody writes an order: it's whatever some layout serves.
+import random
 import ./course { Course }
 import ./grid { Edge }
 
@@ -20,3 +21,31 @@ pub fn Puzzle.new(take course: Course, take solution: List<Edge>) -> Puzzle {
 }
 
 pub fn Puzzle.allowance(self) -> Size { @solution.size }
+
+// Some layouts lead nowhere, so the search for an order starts again, up to this many times.
+const max_searches = 50
+
+// Returns a different order for the same course and number of dividers, or none if none turns up.
+pub fn Puzzle.with_new_order(self, edit rng: random.Rng) -> Puzzle? {
+  for _ in 0..max_searches {
+    layout = random_layout(@course, @allowance(), edit rng) else continue
+    fresh = Puzzle.new(@course, layout)
+    if fresh.order != @order and fresh.order.any(amount => amount > 0) { return fresh }
+  }
+
+  none
+}
+
+// Most dividers do nothing, so this only adds one that serves something which the earlier ones
+// didn't.
+fn random_layout(track: Course, size: Size, edit rng: random.Rng) -> List<Edge>? {
+  var slots = track.slots(), layout = List<Edge>(), seen = Set.of([track.served([])])
+  for _ in 0..size {
+    rng.shuffle(edit slots)
+    useful = try slots.first_where(edge => not seen.has(track.served(copy layout + [edge])))
+    layout.push(useful)
+    seen.add(track.served(layout))
+  }
+
+  layout
+}

@@ -11,11 +11,12 @@ const min_columns = 80
 const min_rows = 24
 
 const key_summary: List<(Str, Str)> = [
-  ("arrows", "move"),
+  ("←↑↓→", "move"),
   ("r", "rotate"),
   ("space", "place"),
   ("enter", "turn"),
-  ("bksp", "rewind"),
+  ("bksp", "back"),
+  ("t", "tip"),
   ("?", "help"),
   ("q", "quit"),
 ]
@@ -29,6 +30,7 @@ const rules = """
   r              rotate the cursor     backspace, ,  rewind a turn
   space          place or pick up      0 to 9        go to that turn
   c              clear the dividers    n, p          next, previous ride
+  t              get a tip             o, O          new order, house order
   """
 
 // This runs again after every key or timer, so it changes the state only inside a handler.
@@ -74,10 +76,13 @@ fn press(edit state: App, key: Key) {
     :char('r') => state.rotate_cursor()
     :char(' ') => state.toggle_divider()
     :char('c') => state.clear_dividers()
+    :char('t') => state.give_tip()
     :enter | :char('.') => state.take_turn()
     :backspace | :char(',') => state.rewind()
     :char('n') => state.change_ride(1)
     :char('p') => state.change_ride(-1)
+    :char('o') => state.take_new_order()
+    :char('O') => state.take_house_order()
     :char('?') => state.is_showing_rules = true
     :char(other) => if other.to_digit(10) is some(turn) { state.go_to(turn) }
     else => {}
@@ -116,9 +121,9 @@ fn status(state: App) -> (Text, Style) {
   if not state.notice.is_empty() { return (state.notice, panel.lemon) }
   if playing.is_won() {
     next = if state.attempts.all(attempt => attempt.was_won) {
-      "That's every ride in the park!"
+      "That's every ride in the park! Press o for a new order."
     } else {
-      "Press n for the next ride."
+      "Press n for the next ride, or o for a new order."
     }
 
     return ("Order filled! {next}", panel.good)

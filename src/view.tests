@@ -10,7 +10,7 @@ fn render(edit session: ui.Session, edit state: App) -> Text {
 
 // Returns the text on the screen after these keys are typed.
 fn screen_after(keys: Str) -> Text {
-  var state = App.new(), session = ui.Session.new((80, 24))
+  var state = App.new(1), session = ui.Session.new((80, 24))
   session.send_keys(keys)
   render(edit session, edit state)
 }
@@ -28,7 +28,7 @@ test "a ride is won at its last turn, and keeps its star" {
 }
 
 test "a turn plays by itself, and the win waits for the lemonade to stop" {
-  var state = App.new(), session = ui.Session.new((80, 24))
+  var state = App.new(1), session = ui.Session.new((80, 24))
   session.send_keys("{first_solution}3\r")
   var screens: List<Text> = [render(edit session, edit state)]
   while session.next_timeout() is some(wait) {
@@ -73,7 +73,7 @@ test "each ride keeps its dividers while another is played" {
 }
 
 test "the arrows follow the screen when the tank is on its side" {
-  var state = App.new()
+  var state = App.new(1)
   state.go_to(1)
   press(edit state, :down)
   expect state.cursor == Edge { x: 8, y: 7 }
@@ -85,7 +85,7 @@ test "the key that closes the rules does nothing else" {
 }
 
 test "a small terminal is told what's needed" {
-  var state = App.new(), session = ui.Session.new(each((79, 24), (80, 23), (30, 5)))
+  var state = App.new(1), session = ui.Session.new(each((79, 24), (80, 23), (30, 5)))
   expect render(edit session, edit state).contains("Make the terminal")
   session.send_keys("q")
   _ = render(edit session, edit state)
@@ -107,7 +107,7 @@ fn steer_to(edit state: App, edge: Edge) {
 }
 
 test "every ride can be won from the keyboard" {
-  var state = App.new(), session = ui.Session.new((80, 24))
+  var state = App.new(1), session = ui.Session.new((80, 24))
   for _ in 0..state.attempts.size {
     for edge in copy state.game().puzzle.solution {
       steer_to(edit state, edge)
@@ -122,10 +122,28 @@ test "every ride can be won from the keyboard" {
   }
 }
 
-const all_keys = "hjklr c.,np?0123456789"
+test "following the tips wins" {
+  to_ride = "n".repeat(each(0..9))
+  var keys = to_ride
+  for _ in 0..3 {
+    if not screen_after("{keys}t").contains("dividers are right") { keys.add("t ") }
+  }
+
+  expect screen_after(keys + "\r".repeat(9)).contains("Order filled")
+}
+
+test "a new order can be won, but only the house order earns the star" {
+  screen = screen_after("ot 4")
+  expect screen.contains("A special order") and screen.contains("Order filled")
+  expect not screen.contains("order    8   8") and not screen.contains("★")
+  expect screen_after("oO") == screen_after("")
+  expect screen_after(" O") == screen_after(" ")
+}
+
+const all_keys = "hjklr ct.,npoO?0123456789"
 
 test "no keys lose the cursor or overflow the screen" (choices: List<u8>) {
-  var state = App.new(), session = ui.Session.new((80, 24))
+  var state = App.new(1), session = ui.Session.new((80, 24))
   for choice in choices {
     press(edit state, :char(Char(all_keys[choice % all_keys.size])))
     expect state.cursor.is_inside()
