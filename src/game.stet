@@ -1,4 +1,5 @@
 // One attempt at a puzzle: the player's dividers, and how far along the ride they are.
+import ./flow { square_capacity }
 import ./grid { Edge }
 import ./puzzle { Puzzle }
 import ./tank { Tank }
@@ -30,7 +31,15 @@ pub fn Game.new(take puzzle: Puzzle) -> Game {
 
 pub fn Game.last_turn(self) -> Size { @puzzle.course.turns.size }
 
-pub fn Game.tank(self) -> read Tank { @stops[@turn] }
+// Returns the tank as the player sees it now.
+pub fn Game.tank(self) -> read Tank {
+  // It accounts for all of the starting lemonade, and stands among the player's own dividers.
+  claim result.amount_held() + result.amount_spilled()
+    == @puzzle.course.filled.size * square_capacity
+  claim every edge in @dividers { result.walls.has(edge) }
+
+  @stops[@turn]
+}
 
 pub fn Game.spare_dividers(self) -> Size { @puzzle.allowance() - @dividers.size }
 
