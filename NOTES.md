@@ -17,3 +17,17 @@ SPEC.md is a short brief, so these were decided here. Each is the owner's to ove
 5. Every order can be filled with the dividers that I'm given.
 6. I win exactly when the ride is over and every cup holds what was ordered.
 7. Rewinding shows a turn just as it was, with the dividers that are in the tank now.
+
+## Other rules
+- Dividers can be changed at any turn, and that takes the ride back to the station.
+- A divider is one square long and takes up no room. It may stand in the lemonade or in a cup.
+- Only the cups count. Spilling, leaving lemonade elsewhere and having dividers to spare are all allowed.
+- A side that has filled to its brim is no longer a way down, and the deal starts again from the left.
+- A pocket's odd units rest in its leftmost squares, though its surface is drawn flat.
+- The log shows only the turns that have been reached with the present dividers.
+- A key that's pressed during a turn's animation finishes that turn first, and then acts.
+- Only a ride's house order earns its star. Changing the order clears the dividers.
+- A new order differs from the last, asks for some lemonade, and can't be filled with no dividers. It
+  may not need all of them.
+- A tip points at the layout that the order came from, even if the player is close to another.
+- Quitting with q exits with 0, Ctrl-C with 130, and having no terminal with 1.
