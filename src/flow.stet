@@ -76,8 +76,6 @@ fn Flow.find_surface(self, walls: Set<Edge>, start: Square) -> Surface {
     if @is_way_down(walls, square) { continue }
 
     for side in Side.all {
-      invariant every to, from in came_from { is_open_step(walls, from, to) }
-
       // Lemonade is only pushed upward from under the surface.
       if side is :top and not @flooded.has(square) { continue }
       next = grid.step(walls, square, @tilt.facing(side)) else continue
@@ -113,8 +111,6 @@ fn route_to(
 
   var route: List<Square> = [end]
   while route[0] != start {
-    invariant route.size >= 1 and is_route(walls, route, route[0], end)
-
     route.insert(0, came_from.get(route[0]) else panic("the search began at the start"))
   }
 

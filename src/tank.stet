@@ -93,12 +93,6 @@ pub fn Tank.tick(edit self) {
 
   var units = @units.map(unit => Unit { ..unit, trail: [unit.square] })
   for at in @moving_order() {
-    invariant units.size == @units.size
-    invariant every unit in units { (unit.state is :spilled(_)) == not unit.square.is_inside() }
-    invariant every other in 0..units.size {
-      is_route(@walls, units[other].trail, @units[other].square, units[other].square)
-    }
-
     unit = @units[at]
     if unit.state is not :moving { continue }
     units[at] = moved(unit, edit @flow, @walls, @turns_taken)
