@@ -10,6 +10,13 @@ pub data Attempt { ride: Ride, game: Game, was_won: Bool = false }
 
 pub fn Attempt.has_house_order(self) -> Bool { @game.puzzle.order == @ride.puzzle.order }
 
+// The ride is over, and the player's dividers have served its house order.
+pub spec fn Attempt.deserves_star(self) -> Bool {
+  @game.turn == @game.puzzle.course.turns.size
+    and @game.puzzle.course.served(@game.dividers) == @ride.puzzle.order
+    and @game.puzzle.order == @ride.puzzle.order
+}
+
 pub type App {
   pub readonly attempts: List<Attempt>,
   pub readonly current: Size = 0,
@@ -22,9 +29,22 @@ pub type App {
   pub is_showing_rules: Bool = false,
   rng: random.Rng,
 }
+  claim @current < @attempts.size
+  // No action takes a star away, or gives one for anything but filling the house order.
+  claim every method {
+    @attempts.size == old @attempts.size and every at, before in old @attempts {
+      if before.was_won {
+        @attempts[at].was_won
+      } else {
+        not @attempts[at].was_won or @attempts[at].deserves_star()
+      }
+    }
+  }
 
 // The seed chooses the new orders.
 pub fn App.new(seed: u64) -> App {
+  claim every attempt in result.attempts { not attempt.was_won }
+
   attempts = rides.all().map(ride => Attempt { ride, game: Game.new(ride.puzzle) })
   App { attempts, rng: random.new(seed) }
 }
@@ -82,6 +102,11 @@ pub fn App.give_tip(edit self) {
 pub fn App.clear_dividers(edit self) { @attempts[@current].game.clear_dividers() }
 
 pub fn App.go_to(edit self, turn: Size) {
+  // Filling the house order always earns the star.
+  claim if turn <= (old self).game().last_turn() {
+    @game().turn == turn and if @attempt().deserves_star() { @attempt().was_won }
+  }
+
   edit attempt = @attempts[@current]
   if turn > attempt.game.last_turn() {
     @notice = "This ride ends after turn {attempt.game.last_turn()}."

@@ -140,6 +140,16 @@ test "a new order can be won, but only the house order earns the star" {
   expect screen_after(" O") == screen_after(" ")
 }
 
+test "a star is kept through a new order, and on going back to the house order" {
+  keys = each("o", "oO", "O", "ot 4O", "oO4", "c4", "0 ")
+  expect screen_after("{first_solution}4{keys}").contains("[★] 2")
+}
+
+test "changing the order clears the dividers, and starts the ride again" {
+  expect screen_after(" 2o") == screen_after("o")
+  expect screen_after("o 2O") == screen_after("")
+}
+
 const all_keys = "hjklr ct.,npoO?0123456789"
 
 test "no keys lose the cursor or overflow the screen" (choices: List<u8>) {
