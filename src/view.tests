@@ -1,4 +1,5 @@
 // A Session runs the view with no terminal.
+import random
 import ./grid { Edge }
 
 // From where the cursor starts, these put a divider where the first ride needs it.
@@ -160,4 +161,89 @@ test "no keys lose the cursor or overflow the screen" (choices: List<u8>) {
   }
 
   expect not render(edit session, edit state).contains("…")
+}
+
+// What the keys should have done to one ride.
+data Progress {
+  dividers: Set<Edge> = Set(),
+  turn: Int = 0,
+  furthest_turn: Int = 0,
+  has_star: Bool = false,
+}
+
+fn Progress.restart(edit self, take dividers: Set<Edge>) {
+  self = Progress { dividers, has_star: @has_star }
+}
+
+// Random keys would seldom win, so these lean toward following tips and riding to the end.
+const key_runs: List<Str> = [
+  "t ", "t t ", "4", "4", "6", "8", ".", "..", ",", "0", "2", " ", "l ", "rj ", "c", "o", "O", "n",
+  "p",
+]
+
+test "the keys play as a plain account of the rules does" (seed: u64) {
+  var rng = random.new(seed), state = App.new(seed)
+  var park = List.filled(9, Progress {}), current = rng.below(9)
+  state.change_ride(current)
+  for key in List.filled_by(40, _ => key_runs[rng.below(key_runs.size)]).join("").chars {
+    (before, cursor) = (state.game().puzzle, state.cursor)
+    (track, house_order) = (before.course, state.attempt().ride.puzzle.order)
+    press(edit state, :char(key))
+    edit progress = park[current]
+    match key {
+      ' ' => if progress.dividers.has(cursor) {
+        progress.restart(progress.dividers.difference(Set.of([cursor])))
+      } else if not track.walls.has(cursor) and progress.dividers.size < before.solution.size {
+        progress.restart(progress.dividers.union(Set.of([cursor])))
+      }
+      'c' | 'o' => progress.restart(Set())
+      'O' => if before.order != house_order { progress.restart(Set()) }
+      '.' => progress.turn = min(progress.turn + 1, track.turns.size)
+      ',' => progress.turn = max(progress.turn - 1, 0)
+      'n' => current = (current + 1) % 9
+      'p' => current = (current + 8) % 9
+      else => if key.to_digit(10) is some(turn) and turn <= track.turns.size {
+        progress.turn = turn
+      }
+    }
+
+    progress.furthest_turn = max(progress.furthest_turn, progress.turn)
+    if progress.turn == track.turns.size and before.order == house_order {
+      if track.served(progress.dividers.keys()) == house_order { progress.has_star = true }
+    }
+
+    // A turn that's in motion is left for the next key to finish, so this looks at a copy.
+    var finished = copy state
+    finished.finish_motion()
+    expect finished.current == current
+    expect finished.attempts.map(attempt => progress_of(attempt)) == park
+    if key == 'o' { expect state.game().puzzle.order != before.order }
+    if key == 'O' { expect state.game().puzzle.order == house_order }
+  }
+}
+
+fn progress_of(attempt: app.Attempt) -> Progress {
+  Progress {
+    dividers: Set.of(attempt.game.dividers),
+    turn: attempt.game.turn,
+    furthest_turn: attempt.game.furthest_turn,
+    has_star: attempt.was_won,
+  }
+}
+
+test "rewinding shows the tank and its total just as they were" {
+  keys = "n".repeat(each(1, 4, 6, 7)) + each("", "t ")
+  for turn in 0..4 {
+    ahead = screen_after("{keys}4" + ",".repeat(4 - turn))
+    first = screen_after(keys + ".".repeat(turn) + "x")
+    expect tank_part(ahead) == tank_part(first)
+    expect ahead.lines().first_where(line => line.contains("in tank +"))
+      == first.lines().first_where(line => line.contains("in tank +"))
+  }
+}
+
+fn tank_part(screen: Str) -> List<List<Char>> {
+  screen.lines()[..picture.rows].map(line => {
+    copy line.pad_end(min_columns).char_list()[..picture.columns]
+  })
 }
