@@ -3,7 +3,7 @@
 
 // How many units each place has been dealt, from left to right.
 pub type Deal { pub readonly shares: List<Int> }
-  claim @shares.size >= 1
+  claim @shares.size >= 1 and every share in @shares { share >= 0 }
   // The shares are as even as whole units allow, and the odd ones are on the left.
   claim every right in 0..@shares.size {
     every left in 0..right { @shares[right] <= @shares[left] <= @shares[right] + 1 }
@@ -12,23 +12,35 @@ pub type Deal { pub readonly shares: List<Int> }
 pub fn Deal.new(places: Size) -> Deal {
   require places >= 1
   claim result.shares.size == places and result.shares.all(share => share == 0)
+  claim result.shares.sum() == 0
 
   Deal { shares: List.filled(places, 0) }
 }
 
 // Deals one unit, and returns the place that gets it.
 pub fn Deal.next(edit self) -> Size {
+  // The places take turns, from the left.
+  claim result == (old @shares).sum() % @shares.size
+  claim @shares.sum() == (old @shares).sum() + 1
   claim @shares.size == old @shares.size and result < @shares.size
   claim every place in 0..@shares.size {
     @shares[place] == (old @shares)[place] + if place == result { 1 } else { 0 }
   }
 
   place = @shares.find_where(share => share < @shares[0]) else 0
+  spec rounds = @shares[@shares.size - 1]
+  prove @shares[..place].sum() == place * (rounds + 1)
+  prove @shares[place..].sum() == (@shares.size - place) * rounds
+  prove @shares.sum() == rounds * @shares.size + place
   @shares[place] += 1
   place
 }
 
-pub fn Deal.smallest_share(self) -> Int { @shares[@shares.size - 1] }
+pub fn Deal.smallest_share(self) -> Int {
+  claim @shares.has(result) and every share in @shares { result <= share }
+
+  @shares[@shares.size - 1]
+}
 
 test "two ways get half each, and the odd unit goes left" {
   units = each(0..10)

@@ -15,9 +15,13 @@ pub type Flow {
   // A square is flooded once the whole of its surface is full. Only then does it bear any weight.
   flooded: Set<Square> = Set(),
   // These are keyed by the squares that they deal to.
-  overflows: Map<List<Square>, Deal> = Map(),
-  pockets: Map<List<Square>, Deal> = Map(),
+  overflows: Deals = Map(),
+  pockets: Deals = Map(),
 }
+  claim every ways_down, deal in @overflows { deal.shares.size == ways_down.size }
+  claim every squares, deal in @pockets { deal.shares.size == squares.size }
+
+type Deals = Map<List<Square>, Deal>
 
 pub data Move {
   // Every square that the unit passes through, including the first and the last.
@@ -36,23 +40,58 @@ pub spec fn is_route(walls: Set<Edge>, route: [Square], from: Square, to: Square
     and every at in 1..route.size { is_open_step(walls, route[at - 1], route[at]) }
 }
 
-pub fn Flow.new(tilt: Tilt) -> Flow { Flow { tilt } }
+// How many units have been dealt to this list of places.
+spec fn units_dealt(deals: Deals, places: List<Square>) -> Int {
+  if deals.get(places) is some(deal) { deal.shares.sum() } else { 0 }
+}
+
+// One unit has gone to the place whose turn it was, and no other deal has moved on.
+spec fn is_next_deal(before: Deals, after: Deals, places: List<Square>, to: Square) -> Bool {
+  places.size >= 1
+    and to == places[units_dealt(before, places).floor_mod(places.size)]
+    and every others: List<Square> {
+      units_dealt(after, others) == units_dealt(before, others) + Int(others == places)
+    }
+}
+
+pub fn Flow.new(tilt: Tilt) -> Flow {
+  claim result.tilt == tilt and result.flooded.is_empty()
+  claim result.overflows.is_empty() and result.pockets.is_empty()
+
+  Flow { tilt }
+}
 
 // Decides where the unit that's in this square goes, and counts it as having gone there.
 pub fn Flow.next_move(edit self, walls: Set<Edge>, from: Square) -> Move {
   require from.is_inside()
   claim result.route.size >= 1
   claim is_route(walls, result.route, from, result.route[result.route.size - 1])
+  claim @tilt == old @tilt
+
+  // It falls if it can. If not, it follows its overflow's deal, or with no way down, its pocket's.
+  claim if (old self).room_below(walls, from) is some(below) {
+    result.route == [from, below] and not result.comes_to_rest and identical(self, old self)
+  } else {
+    to = result.route[result.route.size - 1]
+    squares = (old self).find_surface(walls, from).squares
+    ways_down = squares.filter(square => (old self).is_way_down(walls, square))
+    result.comes_to_rest == ways_down.is_empty()
+      and if result.comes_to_rest {
+        is_next_deal(old @pockets, @pockets, squares, to) and identical(@overflows, old @overflows)
+      } else {
+        is_next_deal(old @overflows, @overflows, ways_down, to)
+          and identical(self, Flow { ..old self, overflows: @overflows })
+      }
+  }
 
   if @room_below(walls, from) is some(below) {
     return Move { route: [from, below], comes_to_rest: false }
   }
 
   surface = @find_surface(walls, from)
-  squares = surface.squares.sorted_by(square => @tilt.on_screen(square).column)
-  ways_down = squares.filter(square => @is_way_down(walls, square))
+  ways_down = surface.squares.filter(square => @is_way_down(walls, square))
   is_pocket = ways_down.is_empty()
-  to = if is_pocket { @fill(squares) } else { @overflow(ways_down) }
+  to = if is_pocket { @fill(surface.squares) } else { @overflow(ways_down) }
   Move { route: route_to(walls, surface.came_from, from, to), comes_to_rest: is_pocket }
 }
 
@@ -85,15 +124,23 @@ fn Flow.find_surface(self, walls: Set<Edge>, start: Square) -> Surface {
     }
   }
 
-  Surface { squares: reached.filter(square => not @flooded.has(square)), came_from }
+  reached.retain(square => not @flooded.has(square))
+  reached.sort_by(square => @tilt.on_screen(square).column)
+  Surface { squares: reached, came_from }
 }
 
 fn Flow.overflow(edit self, ways_down: List<Square>) -> Square {
+  claim is_next_deal(old @overflows, @overflows, ways_down, result)
+  claim identical(self, Flow { ..old self, overflows: @overflows })
+
   edit deal = @overflows.get_or_insert_by(ways_down, () => Deal.new(ways_down.size))
   ways_down[deal.next()]
 }
 
 fn Flow.fill(edit self, squares: List<Square>) -> Square {
+  claim is_next_deal(old @pockets, @pockets, squares, result)
+  claim @tilt == old @tilt and identical(@overflows, old @overflows)
+
   edit deal = @pockets.get_or_insert_by(squares, () => Deal.new(squares.size))
   chosen = squares[deal.next()]
   if deal.smallest_share() == square_capacity { @flooded.extend(squares) }

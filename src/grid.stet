@@ -56,6 +56,9 @@ pub fn Edge.is_inside(self) -> Bool {
 pub fn Edge.is_flat(self) -> Bool { @x % 2 == 0 }
 
 pub fn Tilt.after(self, turn: Turn) -> Tilt {
+  // Turning clockwise brings what was on the right to the bottom.
+  claim result.facing(:bottom) == @facing(if turn is :clockwise { :right } else { :left })
+
   Tilt { quarters: (@quarters + if turn is :clockwise { 1 } else { 3 }) % 4 }
 }
 
@@ -78,6 +81,12 @@ pub fn Tilt.edge_on_screen(self, edge: Edge) -> Edge {
   var place = edge
   for _ in 0..@quarters { place = Edge { x: 2 * far - place.y, y: place.x } }
   place
+}
+
+// Lemonade is drawn going the way that it goes: what faces the bottom of the screen is below.
+pub proof fn sides_match_the_screen(tilt: Tilt, square: Square, side: Side) {
+  require square.is_inside()
+  claim tilt.on_screen(square.beside(tilt.facing(side))) == tilt.on_screen(square).beside(side)
 }
 
 // Two squares touch, and no wall stands between them.
