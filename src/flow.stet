@@ -29,7 +29,7 @@ pub data Move {
   comes_to_rest: Bool,
 }
 
-// The squares that a search has reached, each with the one that it came from.
+// The squares with room that a search has reached, from left to right, and how it got to each.
 data Surface { squares: List<Square>, came_from: Map<Square, Square> }
 
 // A route runs between these squares without ever passing through a wall.
@@ -38,6 +38,40 @@ pub spec fn is_route(walls: Set<Edge>, route: [Square], from: Square, to: Square
     and route[0] == from
     and route[route.size - 1] == to
     and every at in 1..route.size { is_open_step(walls, route[at - 1], route[at]) }
+}
+
+// There's no wall under this square, and what's below it isn't flooded.
+spec fn Flow.can_fall(self, walls: Set<Edge>, from: Square) -> Bool {
+  from.is_inside() and {
+    below = from.beside(@tilt.facing(:bottom))
+    is_open_step(walls, from, below) and not @flooded.has(below)
+  }
+}
+
+// A unit that can't fall may run to any square that's open to it, but upward only from under the
+// surface.
+spec fn Flow.can_run(self, walls: Set<Edge>, from: Square, to: Square) -> Bool {
+  from.is_inside()
+    and not @can_fall(walls, from)
+    and is_open_step(walls, from, to)
+    and (@flooded.has(from) or @tilt.on_screen(to).row >= @tilt.on_screen(from).row)
+}
+
+// No unit can run out of this region.
+spec fn Flow.is_closed(self, walls: Set<Edge>, region: [Square]) -> Bool {
+  every from in region {
+    every to: Square {
+      if @can_run(walls, from, to) { region.has(to) }
+    }
+  }
+}
+
+// A unit can run from one square to the other in some number of steps, so no closed region has the
+// first without the second.
+spec fn Flow.can_reach(self, walls: Set<Edge>, from: Square, to: Square) -> Bool {
+  every region: List<Square> {
+    if region.has(from) and @is_closed(walls, region) { region.has(to) }
+  }
 }
 
 // How many units have been dealt to this list of places.
@@ -96,37 +130,92 @@ pub fn Flow.next_move(edit self, walls: Set<Edge>, from: Square) -> Move {
 }
 
 fn Flow.room_below(self, walls: Set<Edge>, square: Square) -> Square? {
+  claim (result is not none) == @can_fall(walls, square)
+  claim if result is some(below) { below == square.beside(@tilt.facing(:bottom)) }
+
   below = try grid.step(walls, square, @tilt.facing(:bottom))
   if @flooded.has(below) { none } else { below }
 }
 
 fn Flow.is_way_down(self, walls: Set<Edge>, square: Square) -> Bool {
+  claim result == (not square.is_inside() or @can_fall(walls, square))
+
   not square.is_inside() or @room_below(walls, square) is not none
 }
 
 fn Flow.find_surface(self, walls: Set<Edge>, start: Square) -> Surface {
   claim every to, from in result.came_from { is_open_step(walls, from, to) }
 
+  // It has each square with room that the unit can reach, once, from left to right on the screen.
+  claim every square: Square {
+    result.squares.has(square) == (@can_reach(walls, start, square) and not @flooded.has(square))
+  }
+
+  claim every right in 0..result.squares.size {
+    every left in 0..right {
+      (a, b) = (result.squares[left], result.squares[right])
+      a != b and @tilt.on_screen(a).column <= @tilt.on_screen(b).column
+    }
+  }
+
   var reached: List<Square> = [start], came_from = Map<Square, Square>(), done = 0
   while reached.get(done) is some(square) {
     invariant every to, from in came_from { is_open_step(walls, from, to) }
+    invariant every other: Square {
+      reached.has(other) == (other == start or came_from.has(other))
+    }
+
+    invariant @is_search_from(walls, start, reached, done)
 
     done += 1
     if @is_way_down(walls, square) { continue }
 
-    for side in Side.all {
+    for at, side in Side.all {
+      invariant @is_search_from(walls, start, reached, done - 1)
+      invariant done <= reached.size and reached[done - 1] == square
+      invariant every other: Square {
+        reached.has(other) == (other == start or came_from.has(other))
+      }
+
+      invariant every i in 0..at {
+        to = square.beside(@tilt.facing(Side.all[i]))
+        if @can_run(walls, square, to) { reached.has(to) }
+      }
+
       // Lemonade is only pushed upward from under the surface.
       if side is :top and not @flooded.has(square) { continue }
       next = grid.step(walls, square, @tilt.facing(side)) else continue
       if next == start or came_from.has(next) { continue }
+      prove @can_run(walls, square, next)
+      prove @can_reach(walls, start, next)
       came_from[next] = square
       reached.push(next)
     }
   }
 
+  prove @is_closed(walls, reached)
+  prove every square: Square { reached.has(square) == @can_reach(walls, start, square) }
   reached.retain(square => not @flooded.has(square))
   reached.sort_by(square => @tilt.on_screen(square).column)
   Surface { squares: reached, came_from }
+}
+
+// The search has listed only what can be reached, once each, and has been everywhere that its first
+// `done` squares lead.
+spec fn Flow.is_search_from(
+  self,
+  walls: Set<Edge>,
+  start: Square,
+  reached: [Square],
+  done: Int,
+) -> Bool {
+  0 <= done <= reached.size and every at, square in reached {
+    @can_reach(walls, start, square)
+      and (every earlier in 0..at { reached[earlier] != square })
+      and every to: Square {
+        if at < done and @can_run(walls, square, to) { reached.has(to) }
+      }
+  }
 }
 
 fn Flow.overflow(edit self, ways_down: List<Square>) -> Square {
