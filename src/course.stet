@@ -1,6 +1,6 @@
 // A ride as the park built it: a tank with its cups and lemonade, and the turns that it will take.
 import ./flow { square_capacity }
-import ./grid { Edge, Square, Turn }
+import ./grid { Edge, Square, Tilt, Turn, is_connected }
 import ./tank { Tank }
 
 pub data Cup { label: Char, squares: List<Square> }
@@ -63,16 +63,34 @@ pub fn Course.slots(self) -> List<Edge> {
 pub fn Course.ride(self, dividers: [Edge]) -> List<Tank> {
   claim result.size == @turns.size + 1
   claim every stop in result { @is_loaded_in(stop, dividers) }
+  claim every turn, stop in result { stop.is_settled() and stop.turns_taken == turn }
+
+  // It starts upright, and each stop is the one before it, turned the course's way and settled.
+  claim result[0].tilt() == Tilt {}
+  claim every at, turn in @turns { identical(result[at + 1], result[at].after(turn)) }
+  claim every at, turn in @turns { result[at + 1].tilt() == result[at].tilt().after(turn) }
+
+  // No unit crosses a wall or a divider between one stop and the next.
+  claim every at in 0..@turns.size { result[at + 1].follows(result[at]) }
+  claim every stop in result { @is_poured_into(stop) }
 
   var walls = copy @walls
   walls.extend(dividers)
-  var riding = Tank.new(walls, @filled)
-  riding.settle()
-  var stops: List<Tank> = [riding]
-  for turn in @turns {
-    riding.turn(turn)
-    riding.settle()
-    stops.push(riding)
+  var station = Tank.new(walls, @filled)
+  station.settle()
+  var stops: List<Tank> = [station]
+  for done, turn in @turns {
+    invariant stops.size == done + 1 and stops[0].tilt() == Tilt {}
+    invariant every stop in stops { @is_loaded_in(stop, dividers) }
+    invariant every stop in stops { @is_poured_into(stop) }
+    invariant every at, stop in stops { stop.is_settled() and stop.turns_taken == at }
+    invariant every at in 0..done { identical(stops[at + 1], stops[at].after(@turns[at])) }
+    invariant every at in 0..done {
+      stops[at + 1].follows(stops[at])
+        and stops[at + 1].tilt() == stops[at].tilt().after(@turns[at])
+    }
+
+    stops.push(stops[done].after(turn))
   }
 
   stops
@@ -82,6 +100,13 @@ pub fn Course.ride(self, dividers: [Edge]) -> List<Tank> {
 pub spec fn Course.is_loaded_in(self, riding: Tank, dividers: [Edge]) -> Bool {
   riding.starting_amount == @filled.size * square_capacity and every edge: Edge {
     riding.walls.has(edge) == (@walls.has(edge) or dividers.has(edge))
+  }
+}
+
+// No unit is on the far side of a wall or a divider from the square that it was poured into.
+pub spec fn Course.is_poured_into(self, riding: Tank) -> Bool {
+  riding.units.size == @filled.size * square_capacity and every at, unit in riding.units {
+    is_connected(riding.walls, @filled[at / square_capacity], unit.square)
   }
 }
 

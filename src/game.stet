@@ -38,6 +38,10 @@ pub fn Game.tank(self) -> read Tank {
     == @puzzle.course.filled.size * square_capacity
   claim every edge in @dividers { result.walls.has(edge) }
 
+  // It has had this many turns, and none of its lemonade has got past a wall or a divider.
+  claim result.turns_taken == @turn and result.is_settled()
+  claim @puzzle.course.is_loaded_in(result, @dividers) and @puzzle.course.is_poured_into(result)
+
   @stops[@turn]
 }
 

@@ -95,6 +95,23 @@ pub spec fn is_open_step(walls: Set<Edge>, from: Square, to: Square) -> Bool {
     and not walls.has(Edge { x: from.column + to.column, y: from.row + to.row })
 }
 
+// There's a wall on every edge between this region and the other squares.
+pub spec fn is_walled_in(walls: Set<Edge>, region: [Square]) -> Bool {
+  every from in region {
+    every to: Square {
+      if is_open_step(walls, from, to) { region.has(to) }
+    }
+  }
+}
+
+// There's a way from one square to the other that crosses no wall: whatever walls in the first
+// walls in the second too.
+pub spec fn is_connected(walls: Set<Edge>, from: Square, to: Square) -> Bool {
+  every region: List<Square> {
+    if region.has(from) and is_walled_in(walls, region) { region.has(to) }
+  }
+}
+
 // Returns the square on this side, or none if a wall is in the way.
 pub fn step(walls: Set<Edge>, from: Square, side: Side) -> Square? {
   require from.is_inside()

@@ -1,6 +1,6 @@
 // The tank and its lemonade. Each unit is tracked by itself, from the station to wherever it ends.
 import ./flow { Flow, is_route, square_capacity }
-import ./grid { Edge, Square, Tilt, Turn }
+import ./grid { Edge, Square, Tilt, Turn, is_connected, is_walled_in }
 
 pub type State = moving | resting | spilled(turn: Int)
 
@@ -22,12 +22,31 @@ pub type Tank {
   // No lemonade appears or vanishes.
   claim @units.size == @starting_amount
   claim every unit in @units { (unit.state is :spilled(_)) == not unit.square.is_inside() }
+  claim every method { @follows(old self) }
+
+// The walls are the same as in the earlier tank, and no unit has got to the far side of any.
+pub spec fn Tank.follows(self, earlier: Tank) -> Bool {
+  identical(@walls, earlier.walls)
+    and @units.size == earlier.units.size
+    and every at, unit in @units { is_connected(@walls, earlier.units[at].square, unit.square) }
+}
+
+proof fn route_connects(walls: Set<Edge>, route: [Square], from: Square, to: Square) {
+  require is_route(walls, route, from, to)
+  claim is_connected(walls, from, to)
+
+  if route.size > 1 {
+    route_connects(walls, route[..route.size - 1], from, route[route.size - 2])
+  }
+}
 
 // Returns an upright tank in which these squares have just been filled.
 pub fn Tank.new(take walls: Set<Edge>, filled: [Square]) -> Tank {
   require filled.all(square => square.is_inside())
   claim result.starting_amount == filled.size * square_capacity
   claim identical(result.walls, old walls)
+  claim every at, unit in result.units { unit.square == filled[at / square_capacity] }
+  claim result.turns_taken == 0 and result.tilt() == Tilt {}
 
   units = List.filled_by(filled.size * square_capacity, at => {
     square = filled[at / square_capacity]
@@ -70,6 +89,8 @@ pub fn Tank.is_settled(self) -> Bool { not @units.any(unit => unit.state is :mov
 // Turns the tank a quarter, which sets all of its lemonade moving.
 pub fn Tank.turn(edit self, turn: Turn) {
   claim @starting_amount == old @starting_amount and identical(@walls, old @walls)
+  claim @tilt() == (old self).tilt().after(turn) and @turns_taken == old @turns_taken + 1
+  claim every unit in @units { unit.state is not :resting }
 
   // The turn itself takes no unit anywhere.
   claim every at in 0..@units.size { @units[at].square == (old @units)[at].square }
@@ -85,6 +106,7 @@ pub fn Tank.turn(edit self, turn: Turn) {
 // Gives each moving unit one move. The lowest go first, so that those above can land on them.
 pub fn Tank.tick(edit self) {
   claim @starting_amount == old @starting_amount and identical(@walls, old @walls)
+  claim @tilt() == (old self).tilt() and @turns_taken == old @turns_taken
 
   // Lemonade never crosses a wall or a divider.
   claim every at in 0..@units.size {
@@ -98,14 +120,34 @@ pub fn Tank.tick(edit self) {
     units[at] = moved(unit, edit @flow, @walls, @turns_taken)
   }
 
+  prove every at, unit in units { is_connected(@walls, @units[at].square, unit.square) } by {
+    route_connects(@walls, unit.trail, @units[at].square, unit.square)
+  }
+
   @units = units
 }
 
 pub fn Tank.settle(edit self) {
   claim @starting_amount == old @starting_amount and identical(@walls, old @walls)
+  claim @tilt() == (old self).tilt() and @turns_taken == old @turns_taken
   claim @is_settled()
 
-  while not @is_settled() { @tick() }
+  while not @is_settled() {
+    invariant @follows(old self)
+
+    @tick()
+  }
+}
+
+// Returns the tank as it settles after this turn.
+pub fn Tank.after(self, turn: Turn) -> Tank {
+  claim result.follows(self) and result.is_settled()
+  claim result.tilt() == @tilt().after(turn) and result.turns_taken == @turns_taken + 1
+
+  var next = copy self
+  next.turn(turn)
+  next.settle()
+  next
 }
 
 // Returns the positions in `units`, from the bottom of the screen up and from left to right.
@@ -119,6 +161,7 @@ fn Tank.moving_order(self) -> List<Int> {
 fn moved(unit: Unit, edit current: Flow, walls: Set<Edge>, turn: Int) -> Unit {
   claim is_route(walls, result.trail, unit.square, result.square)
   claim (result.state is :spilled(_)) == not result.square.is_inside()
+  claim current.tilt == old current.tilt
 
   move = current.next_move(walls, unit.square)
   square = move.route[move.route.size - 1]
