@@ -70,9 +70,14 @@ pub fn Course.ride(self, dividers: [Edge]) -> List<Tank> {
   claim every at, turn in @turns { identical(result[at + 1], result[at].after(turn)) }
   claim every at, turn in @turns { result[at + 1].tilt() == result[at].tilt().after(turn) }
 
-  // No unit crosses a wall or a divider between one stop and the next.
+  // Between one stop and the next, no unit crosses a wall or a divider, or comes back from a spill.
   claim every at in 0..@turns.size { result[at + 1].follows(result[at]) }
   claim every stop in result { @is_poured_into(stop) }
+
+  // The leaks of the turns so far add up to the amount spilled.
+  claim every turn, stop in result {
+    result[..turn + 1].sum(each => each.amount_leaked()) == stop.amount_spilled()
+  }
 
   var walls = copy @walls
   walls.extend(dividers)
@@ -88,6 +93,10 @@ pub fn Course.ride(self, dividers: [Edge]) -> List<Tank> {
     invariant every at in 0..done {
       stops[at + 1].follows(stops[at])
         and stops[at + 1].tilt() == stops[at].tilt().after(@turns[at])
+    }
+
+    invariant every at, stop in stops {
+      stops[..at + 1].sum(each => each.amount_leaked()) == stop.amount_spilled()
     }
 
     stops.push(stops[done].after(turn))

@@ -94,7 +94,7 @@ fn log_row(playing: Game, turn: Size) -> List<Run> {
   }
 
   runs.push(Run { text: "{stop.amount_held() - amounts.sum()}".pad_start(6), style })
-  leaked = stop.leaks().values().sum()
+  leaked = stop.amount_leaked()
   if leaked > 0 {
     runs.push(Run { text: "-{leaked}".pad_start(6), style: bad })
   }

@@ -22,13 +22,26 @@ pub type Tank {
   // No lemonade appears or vanishes.
   claim @units.size == @starting_amount
   claim every unit in @units { (unit.state is :spilled(_)) == not unit.square.is_inside() }
+  claim every unit in @units {
+    if unit.state is :spilled(turn) { 0 <= turn <= @turns_taken }
+  }
+  claim @turns_taken >= 0
   claim every method { @follows(old self) }
 
-// The walls are the same as in the earlier tank, and no unit has got to the far side of any.
+// The walls are the same as in the earlier tank, and no unit has got to the far side of any. A unit
+// that had spilled is where it was, and any other that has spilled did so on the latest turn.
 pub spec fn Tank.follows(self, earlier: Tank) -> Bool {
   identical(@walls, earlier.walls)
     and @units.size == earlier.units.size
-    and every at, unit in @units { is_connected(@walls, earlier.units[at].square, unit.square) }
+    and every at, unit in @units {
+      was = earlier.units[at]
+      is_connected(@walls, was.square, unit.square)
+        and if was.state is :spilled(_) {
+          unit.square == was.square and unit.state == was.state
+        } else {
+          unit.state is not :spilled(_) or unit.state == :spilled(@turns_taken)
+        }
+    }
 }
 
 proof fn route_connects(walls: Set<Edge>, route: [Square], from: Square, to: Square) {
@@ -74,8 +87,20 @@ pub fn Tank.resting_in(self, square: Square) -> Size {
   @units.count(unit => unit.square == square and unit.state is :resting)
 }
 
-// Returns how much has escaped since the latest turn began, by the square outside each gap.
+// Returns how much has escaped since the latest turn began.
+pub fn Tank.amount_leaked(self) -> Size {
+  @units.count(unit => unit.state == :spilled(@turns_taken))
+}
+
+// Returns the same, by the square outside each gap.
 pub fn Tank.leaks(self) -> Map<Square, Int> {
+  claim every square: Square {
+    (result.get(square) else 0)
+      == @units.count(unit => unit.square == square and unit.state == :spilled(@turns_taken))
+  }
+
+  claim result.values().sum() == @amount_leaked()
+
   var amounts = Map<Square, Int>()
   for unit in @units {
     if unit.state == :spilled(@turns_taken) { amounts.increment(unit.square) }
@@ -143,6 +168,7 @@ pub fn Tank.settle(edit self) {
 pub fn Tank.after(self, turn: Turn) -> Tank {
   claim result.follows(self) and result.is_settled()
   claim result.tilt() == @tilt().after(turn) and result.turns_taken == @turns_taken + 1
+  claim result.amount_spilled() == @amount_spilled() + result.amount_leaked()
 
   var next = copy self
   next.turn(turn)
@@ -161,6 +187,7 @@ fn Tank.moving_order(self) -> List<Int> {
 fn moved(unit: Unit, edit current: Flow, walls: Set<Edge>, turn: Int) -> Unit {
   claim is_route(walls, result.trail, unit.square, result.square)
   claim (result.state is :spilled(_)) == not result.square.is_inside()
+  claim if result.state is :spilled(on_turn) { on_turn == turn }
   claim current.tilt == old current.tilt
 
   move = current.next_move(walls, unit.square)
