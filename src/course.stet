@@ -1,16 +1,27 @@
 // A ride as the park built it: a tank with its cups and lemonade, and the turns that it will take.
 import ./flow { square_capacity }
 import ./grid { Edge, Square, Tilt, Turn, is_connected }
-import ./tank { Tank }
+import ./tank { Tank, Unit }
 
 pub data Cup { label: Char, squares: List<Square> }
 
-pub data Course {
-  walls: Set<Edge>,
-  filled: List<Square>,
+pub type Course {
+  pub readonly walls: Set<Edge>,
+  pub readonly filled: List<Square>,
   // These are in the order of their labels.
-  cups: List<Cup>,
-  turns: List<Turn>,
+  pub readonly cups: List<Cup>,
+  pub readonly turns: List<Turn>,
+}
+  claim every square in @filled { square.is_inside() }
+  claim are_apart(@cups)
+
+// The cups are inside the tank, and no square is listed twice, in one cup or in two.
+spec fn are_apart(cups: [Cup]) -> Bool {
+  every at, cup in cups {
+    grid.has_no_repeats(cup.squares) and every square in cup.squares {
+      square.is_inside() and every earlier in 0..at { not cups[earlier].squares.has(square) }
+    }
+  }
 }
 
 // Reads a drawing of the upright tank, in which every other character is a square:
@@ -20,12 +31,19 @@ pub data Course {
 //     A to C    a square of that cup, or in lower case, one that also starts full
 //     *         a divider, which isn't part of the course (see `dividers_in`)
 pub fn Course.new(drawing: Str, take turns: List<Turn>) -> Course {
+  claim result.turns == old turns
+
   var filled = List<Square>(), cups = List<Cup>()
   for square in grid.inside_squares() {
     if mark_on(drawing, square) is '~' | 'a'..='c' { filled.push(square) }
   }
 
-  for label in "ABC".bytes {
+  for done, label in "ABC".bytes {
+    invariant are_apart(cups)
+    invariant every cup in cups {
+      every square in cup.squares { mark_on(drawing, square).upper_ascii() < 'A' + done }
+    }
+
     squares =
       grid.inside_squares().filter(square => mark_on(drawing, square).upper_ascii() == label)
     if not squares.is_empty() { cups.push(Cup { label: Char(label), squares }) }
@@ -120,7 +138,30 @@ pub spec fn Course.is_poured_into(self, riding: Tank) -> Bool {
 }
 
 pub fn Course.amounts_in_cups(self, riding: Tank) -> List<Size> {
+  // Each cup has just what's in its own squares.
+  claim result.size == @cups.size and every at, cup in @cups {
+    result[at] == cup.squares.sum(square => riding.units.count(unit => unit.square == square))
+  }
+
+  // No unit is counted twice, or after it has spilled.
+  claim result.sum() + units_outside_cups(riding.units, @cups) == riding.amount_held()
+
+  proof cups_share_out(riding.units, @cups)
   @cups.map(cup => riding.amount_in(cup.squares))
+}
+
+// How many units are in the tank but in no cup.
+pub spec fn units_outside_cups(units: [Unit], cups: [Cup]) -> Int {
+  units.count(unit => unit.square.is_inside() and not cups.any(cup => cup.squares.has(unit.square)))
+}
+
+proof fn cups_share_out(units: [Unit], cups: [Cup]) {
+  require are_apart(cups)
+  claim cups.sum(cup => units.count(unit => cup.squares.has(unit.square)))
+      + units_outside_cups(units, cups)
+    == units.count(unit => unit.square.is_inside())
+
+  if cups.size > 0 { cups_share_out(units, cups[..cups.size - 1]) }
 }
 
 // Returns how much is in each cup at the end of a ride with these dividers.

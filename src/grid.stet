@@ -43,8 +43,16 @@ pub fn Square.edge(self, side: Side) -> Edge {
   Edge { x: 2 * @column + side.across, y: 2 * @row + side.down }
 }
 
+pub spec fn has_no_repeats<T: Exact>(items: [T]) -> Bool {
+  every later in 0..items.size {
+    every earlier in 0..later { items[earlier] != items[later] }
+  }
+}
+
 // Returns the tank's squares, a row at a time from the top left.
 pub fn inside_squares() -> List<Square> {
+  claim has_no_repeats(result) and every square in result { square.is_inside() }
+
   List.filled_by(span * span, at => Square { column: 1 + at % span, row: 1 + at / span })
 }
 

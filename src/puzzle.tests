@@ -14,9 +14,25 @@ test "every ride has new orders, which an empty tank doesn't fill and their layo
   }
 }
 
+const dry_drawing = """
+  +-+-+-+-+-+-+
+  |           |
+  + + + + + + +
+  |           |
+  + + + + + + +
+  |         |B|
+  + + + + + + +
+  |         |B|
+  + + + + + +*+
+  |A A A|   |B|
+  + + + + + + +
+  |A A A|   |B|
+  +-+-+-+-+-+-+
+  """
+
 test "a tank with no lemonade has no new order" {
-  first = rides.all()[0].puzzle
   var rng = random.new(7)
-  dry = Puzzle.new(Course { ..first.course, filled: [] }, first.solution)
+  track = Course.new(dry_drawing, rides.all()[0].puzzle.course.turns)
+  dry = Puzzle.new(track, course.dividers_in(dry_drawing))
   expect dry.with_new_order(edit rng) is none
 }

@@ -80,7 +80,21 @@ pub fn Tank.amount_spilled(self) -> Size {
 }
 
 pub fn Tank.amount_in(self, squares: [Square]) -> Size {
+  claim if grid.has_no_repeats(squares) {
+    result == squares.sum(square => @units.count(unit => unit.square == square))
+  }
+
+  proof counts_by_square(@units, squares)
   @units.count(unit => squares.has(unit.square))
+}
+
+proof fn counts_by_square(units: [Unit], squares: [Square]) {
+  claim if grid.has_no_repeats(squares) {
+    units.count(unit => squares.has(unit.square))
+      == squares.sum(square => units.count(unit => unit.square == square))
+  }
+
+  if squares.size > 0 { counts_by_square(units, squares[..squares.size - 1]) }
 }
 
 pub fn Tank.resting_in(self, square: Square) -> Size {
