@@ -1,6 +1,7 @@
 // One attempt at a puzzle: the player's dividers, and how far along the ride they are.
+import ./course { units_outside_cups }
 import ./flow { square_capacity }
-import ./grid { Edge }
+import ./grid { Edge, Turn }
 import ./puzzle { Puzzle }
 import ./tank { Tank }
 
@@ -43,6 +44,44 @@ pub fn Game.tank(self) -> read Tank {
   claim @puzzle.course.is_loaded_in(result, @dividers) and @puzzle.course.is_poured_into(result)
 
   @stops[@turn]
+}
+
+// What the log says about one stop.
+pub data LogEntry {
+  // The turn that led here, which is none in the station.
+  way: Turn?,
+  in_cups: List<Size>,
+  in_rest_of_tank: Int,
+  leaked: Size,
+}
+
+pub fn Game.log_entry(self, turn: Size) -> LogEntry {
+  require turn <= @last_turn()
+  claim if result.way is some(way) {
+    turn > 0 and @stops[turn].tilt() == @stops[turn - 1].tilt().after(way)
+  } else {
+    turn == 0
+  }
+
+  claim result.in_cups == @puzzle.course.amounts_in_cups(@stops[turn])
+  claim result.in_rest_of_tank == units_outside_cups(@stops[turn].units, @puzzle.course.cups)
+  claim result.leaked == @stops[turn].amount_leaked()
+
+  // With the leaks of the earlier turns, it adds up to the starting amount.
+  claim result.in_cups.sum()
+      + result.in_rest_of_tank
+      + result.leaked
+      + @stops[..turn].sum(stop => stop.amount_leaked())
+    == @puzzle.course.filled.size * square_capacity
+
+  stop = @stops[turn]
+  in_cups = @puzzle.course.amounts_in_cups(stop)
+  LogEntry {
+    way: if turn == 0 { none } else { @puzzle.course.turns[turn - 1] },
+    in_rest_of_tank: stop.amount_held() - in_cups.sum(),
+    in_cups,
+    leaked: stop.amount_leaked(),
+  }
 }
 
 pub fn Game.spare_dividers(self) -> Size { @puzzle.allowance() - @dividers.size }

@@ -79,24 +79,26 @@ fn ride_log(playing: Game) {
 }
 
 fn log_row(playing: Game, turn: Size) -> List<Run> {
-  track = playing.puzzle.course
+  entry = playing.log_entry(turn)
   style = Style { bold: turn == playing.turn, dim: turn > playing.furthest_turn }
   pointer = if turn == playing.turn { "▸" } else { " " }
-  arrow = if turn == 0 { "·" } else if track.turns[turn - 1] is :clockwise { "↻" } else { "↺" }
+  arrow = match entry.way {
+    none => "·"
+    some(:clockwise) => "↻"
+    some(:counterclockwise) => "↺"
+  }
+
   var runs: List<Run> = [Run { text: "{pointer} {turn} {arrow}   ", style }]
   if turn > playing.furthest_turn { return runs }
 
-  stop = playing.stops[turn]
-  amounts = track.amounts_in_cups(stop)
-  for at, amount in amounts {
+  for at, amount in entry.in_cups {
     verdict = if amount == playing.puzzle.order[at] { good } else { bad }
     runs.push(number(amount, if turn == playing.last_turn() { verdict } else { style }))
   }
 
-  runs.push(Run { text: "{stop.amount_held() - amounts.sum()}".pad_start(6), style })
-  leaked = stop.amount_leaked()
-  if leaked > 0 {
-    runs.push(Run { text: "-{leaked}".pad_start(6), style: bad })
+  runs.push(Run { text: "{entry.in_rest_of_tank}".pad_start(6), style })
+  if entry.leaked > 0 {
+    runs.push(Run { text: "-{entry.leaked}".pad_start(6), style: bad })
   }
 
   runs
