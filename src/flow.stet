@@ -4,6 +4,8 @@
 // height that it can reach by running sideways, or by passing through lemonade that has filled the
 // squares below. If that surface has ways down, the unit is dealt to one of them. If it has none,
 // it's a pocket, and the unit is dealt to one of its squares and rests there.
+part proofs/pockets
+
 import ./deal { Deal }
 import ./grid { Edge, Side, Square, Tilt, is_open_step }
 
@@ -69,9 +71,22 @@ spec fn Flow.is_closed(self, walls: Set<Edge>, region: [Square]) -> Bool {
 // A unit can run from one square to the other in some number of steps, so no closed region has the
 // first without the second.
 spec fn Flow.can_reach(self, walls: Set<Edge>, from: Square, to: Square) -> Bool {
+  opaque
+
   every region: List<Square> {
     if region.has(from) and @is_closed(walls, region) { region.has(to) }
   }
+}
+
+// Each surface is at one height, in all of its arms, and each pocket that's filling is still a
+// whole surface with no way down.
+pub spec fn Flow.is_flat(self, walls: Set<Edge>) -> Bool {
+  @is_layered(walls)
+    and every squares, _ in @pockets { @is_flooded(squares) or @is_pocket(walls, squares) }
+}
+
+spec fn Flow.is_flooded(self, squares: [Square]) -> Bool {
+  every square in squares { @flooded.has(square) }
 }
 
 // How many units have been dealt to this list of places.
@@ -91,6 +106,7 @@ spec fn is_next_deal(before: Deals, after: Deals, places: List<Square>, to: Squa
 pub fn Flow.new(tilt: Tilt) -> Flow {
   claim result.tilt == tilt and result.flooded.is_empty()
   claim result.overflows.is_empty() and result.pockets.is_empty()
+  claim every walls: Set<Edge> { result.is_flat(walls) } by { dry_is_layered(result, walls) }
 
   Flow { tilt }
 }
@@ -101,6 +117,7 @@ pub fn Flow.next_move(edit self, walls: Set<Edge>, from: Square) -> Move {
   claim result.route.size >= 1
   claim is_route(walls, result.route, from, result.route[result.route.size - 1])
   claim @tilt == old @tilt
+  claim if (old self).is_flat(walls) { @is_flat(walls) }
 
   // It falls if it can. If not, it follows its overflow's deal, or with no way down, its pocket's.
   claim if (old self).room_below(walls, from) is some(below) {
@@ -125,7 +142,23 @@ pub fn Flow.next_move(edit self, walls: Set<Edge>, from: Square) -> Move {
   surface = @find_surface(walls, from)
   ways_down = surface.squares.filter(square => @is_way_down(walls, square))
   is_pocket = ways_down.is_empty()
+  prove if is_pocket and @is_flat(walls) and surface.squares.size >= 1 {
+    @is_pocket(walls, surface.squares)
+  } by {
+    prove @is_trapped(walls, from)
+    surface_is_pocket(self, walls, from, surface.squares)
+  }
+
+  spec before = self
   to = if is_pocket { @fill(surface.squares) } else { @overflow(ways_down) }
+  prove if before.is_flat(walls) { @is_flat(walls) } by {
+    if is_pocket {
+      fill_keeps_flat(before, self, walls, surface.squares)
+    } else {
+      same_flood_keeps_reach(before, self, walls)
+    }
+  }
+
   Move { route: route_to(walls, surface.came_from, from, to), comes_to_rest: is_pocket }
 }
 
@@ -229,6 +262,7 @@ fn Flow.overflow(edit self, ways_down: List<Square>) -> Square {
 fn Flow.fill(edit self, squares: List<Square>) -> Square {
   claim is_next_deal(old @pockets, @pockets, squares, result)
   claim @tilt == old @tilt and identical(@overflows, old @overflows)
+  claim @is_after_filling(old self, squares)
 
   edit deal = @pockets.get_or_insert_by(squares, () => Deal.new(squares.size))
   chosen = squares[deal.next()]

@@ -26,6 +26,7 @@ pub type Tank {
     if unit.state is :spilled(turn) { 0 <= turn <= @turns_taken }
   }
   claim @turns_taken >= 0
+  claim @flow.is_flat(@walls)
   claim every method { @follows(old self) }
 
 // The walls are the same as in the earlier tank, and no unit has got to the far side of any. A unit
@@ -203,6 +204,7 @@ fn moved(unit: Unit, edit current: Flow, walls: Set<Edge>, turn: Int) -> Unit {
   claim (result.state is :spilled(_)) == not result.square.is_inside()
   claim if result.state is :spilled(on_turn) { on_turn == turn }
   claim current.tilt == old current.tilt
+  claim if (old current).is_flat(walls) { current.is_flat(walls) }
 
   move = current.next_move(walls, unit.square)
   square = move.route[move.route.size - 1]
