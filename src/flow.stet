@@ -4,7 +4,7 @@
 // height that it can reach by running sideways, or by passing through lemonade that has filled the
 // squares below. If that surface has ways down, the unit is dealt to one of them. If it has none,
 // it's a pocket, and the unit is dealt to one of its squares and rests there.
-part proofs/pockets
+part proofs/amounts, proofs/pockets
 
 import ./deal { Deal }
 import ./grid { Edge, Side, Square, Tilt, is_open_step }
@@ -80,13 +80,40 @@ spec fn Flow.can_reach(self, walls: Set<Edge>, from: Square, to: Square) -> Bool
 
 // Each surface is at one height, in all of its arms, and each pocket that's filling is still a
 // whole surface with no way down.
-pub spec fn Flow.is_flat(self, walls: Set<Edge>) -> Bool {
+spec fn Flow.is_flat(self, walls: Set<Edge>) -> Bool {
   @is_layered(walls)
     and every squares, _ in @pockets { @is_flooded(squares) or @is_pocket(walls, squares) }
 }
 
 spec fn Flow.is_flooded(self, squares: [Square]) -> Bool {
   every square in squares { @flooded.has(square) }
+}
+
+// How many units the pockets' deals have put in this square.
+pub spec fn Flow.amount_in(self, square: Square) -> Int {
+  opaque
+
+  if @flooded.has(square) { return square_capacity }
+  pocket = @pockets.keys().first_where(squares => squares.has(square)) else return 0
+  share_of(@pockets, pocket, pocket.find(square) else 0)
+}
+
+// The surfaces are flat, and a pocket that hasn't flooded still has room.
+pub spec fn Flow.is_sound(self, walls: Set<Edge>) -> Bool {
+  @is_flat(walls) and every squares, _ in @pockets {
+    @is_flooded(squares) or share_of(@pockets, squares, squares.size - 1) < square_capacity
+  }
+}
+
+// This square has this many more units than before, and the others have what they had.
+pub spec fn Flow.has_gained(self, before: Flow, to: Square, units: Int) -> Bool {
+  every square: Square {
+    @amount_in(square) == before.amount_in(square) + if square == to { units } else { 0 }
+  }
+}
+
+spec fn share_of(deals: Deals, places: List<Square>, at: Int) -> Int {
+  if deals.get(places) is some(deal) { deal.shares.get(at) else 0 } else { 0 }
 }
 
 // How many units have been dealt to this list of places.
@@ -106,7 +133,8 @@ spec fn is_next_deal(before: Deals, after: Deals, places: List<Square>, to: Squa
 pub fn Flow.new(tilt: Tilt) -> Flow {
   claim result.tilt == tilt and result.flooded.is_empty()
   claim result.overflows.is_empty() and result.pockets.is_empty()
-  claim every walls: Set<Edge> { result.is_flat(walls) } by { dry_is_layered(result, walls) }
+  claim every walls: Set<Edge> { result.is_sound(walls) } by { dry_is_layered(result, walls) }
+  claim every square: Square { result.amount_in(square) == 0 }
 
   Flow { tilt }
 }
@@ -117,7 +145,12 @@ pub fn Flow.next_move(edit self, walls: Set<Edge>, from: Square) -> Move {
   claim result.route.size >= 1
   claim is_route(walls, result.route, from, result.route[result.route.size - 1])
   claim @tilt == old @tilt
-  claim if (old self).is_flat(walls) { @is_flat(walls) }
+  claim if (old self).is_sound(walls) {
+    @is_sound(walls)
+      and @has_gained(old self, result.route[result.route.size - 1], Int(result.comes_to_rest))
+  }
+
+  claim if result.comes_to_rest { result.route[result.route.size - 1].is_inside() }
 
   // It falls if it can. If not, it follows its overflow's deal, or with no way down, its pocket's.
   claim if (old self).room_below(walls, from) is some(below) {
@@ -151,9 +184,12 @@ pub fn Flow.next_move(edit self, walls: Set<Edge>, from: Square) -> Move {
 
   spec before = self
   to = if is_pocket { @fill(surface.squares) } else { @overflow(ways_down) }
-  prove if before.is_flat(walls) { @is_flat(walls) } by {
+  prove if before.is_sound(walls) {
+    @is_sound(walls) and @has_gained(before, to, Int(is_pocket))
+  } by {
     if is_pocket {
       fill_keeps_flat(before, self, walls, surface.squares)
+      fill_keeps_amounts(before, self, walls, surface.squares, to)
     } else {
       same_flood_keeps_reach(before, self, walls)
     }
@@ -262,7 +298,7 @@ fn Flow.overflow(edit self, ways_down: List<Square>) -> Square {
 fn Flow.fill(edit self, squares: List<Square>) -> Square {
   claim is_next_deal(old @pockets, @pockets, squares, result)
   claim @tilt == old @tilt and identical(@overflows, old @overflows)
-  claim @is_after_filling(old self, squares)
+  claim @is_after_filling(old self, squares) and @has_dealt_to(old self, squares, result)
 
   edit deal = @pockets.get_or_insert_by(squares, () => Deal.new(squares.size))
   chosen = squares[deal.next()]

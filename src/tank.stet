@@ -26,8 +26,16 @@ pub type Tank {
     if unit.state is :spilled(turn) { 0 <= turn <= @turns_taken }
   }
   claim @turns_taken >= 0
-  claim @flow.is_flat(@walls)
+  // The units at rest are the ones that the pockets' deals put there.
+  claim @flow.is_sound(@walls) and rest_as_dealt(@units, @flow)
   claim every method { @follows(old self) }
+
+spec fn rest_as_dealt(units: [Unit], current: Flow) -> Bool {
+  every square: Square {
+    units.count(unit => unit.square == square and unit.state is :resting)
+      == current.amount_in(square)
+  }
+}
 
 // The walls are the same as in the earlier tank, and no unit has got to the far side of any. A unit
 // that had spilled is where it was, and any other that has spilled did so on the latest turn.
@@ -154,7 +162,13 @@ pub fn Tank.tick(edit self) {
   }
 
   var units = @units.map(unit => Unit { ..unit, trail: [unit.square] })
-  for at in @moving_order() {
+  order = @moving_order()
+  for done, at in order {
+    invariant @flow.is_sound(@walls) and rest_as_dealt(units, @flow)
+    invariant every later in done..order.size {
+      units[order[later]].state == @units[order[later]].state
+    }
+
     unit = @units[at]
     if unit.state is not :moving { continue }
     units[at] = moved(unit, edit @flow, @walls, @turns_taken)
@@ -191,8 +205,24 @@ pub fn Tank.after(self, turn: Turn) -> Tank {
   next
 }
 
+pub spec fn Tank.height(self, square: Square) -> Int { -@tilt().on_screen(square).row }
+
+// No square is overfull. Lemonade at rest has a wall or a full square under it, and no gap beside
+// it.
+pub proof fn rests_in_pockets(tank: Tank, square: Square, next: Square) {
+  claim tank.resting_in(square) <= square_capacity
+  claim if tank.resting_in(square) > 0 and grid.is_open_step(tank.walls, square, next) {
+    (if tank.height(next) < tank.height(square) { tank.resting_in(next) == square_capacity })
+      and (if tank.height(next) == tank.height(square) { next.is_inside() })
+  }
+
+  flow.amount_is_supported(tank.flow, tank.walls, square, next)
+}
+
 // Returns the positions in `units`, from the bottom of the screen up and from left to right.
 fn Tank.moving_order(self) -> List<Int> {
+  claim grid.has_no_repeats(result) and every at in result { 0 <= at < @units.size }
+
   List.filled_by(@units.size, at => at).sorted_by(at => {
     place = @flow.tilt.on_screen(@units[at].square)
     (-place.row, place.column)
@@ -204,7 +234,10 @@ fn moved(unit: Unit, edit current: Flow, walls: Set<Edge>, turn: Int) -> Unit {
   claim (result.state is :spilled(_)) == not result.square.is_inside()
   claim if result.state is :spilled(on_turn) { on_turn == turn }
   claim current.tilt == old current.tilt
-  claim if (old current).is_flat(walls) { current.is_flat(walls) }
+  claim if (old current).is_sound(walls) {
+    current.is_sound(walls)
+      and current.has_gained(old current, result.square, Int(result.state is :resting))
+  }
 
   move = current.next_move(walls, unit.square)
   square = move.route[move.route.size - 1]
