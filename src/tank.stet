@@ -219,6 +219,45 @@ pub proof fn rests_in_pockets(tank: Tank, square: Square, next: Square) {
   flow.amount_is_supported(tank.flow, tank.walls, square, next)
 }
 
+// There's a way from one square to the other through lemonade at rest, however it winds.
+pub spec fn Tank.is_joined(self, from: Square, to: Square) -> Bool {
+  every pool: List<Square> {
+    if pool.has(from) and @is_whole_pool(pool) { pool.has(to) }
+  }
+}
+
+spec fn Tank.is_whole_pool(self, pool: [Square]) -> Bool {
+  every from in pool {
+    every to: Square {
+      if grid.is_open_step(@walls, from, to) and @resting_in(to) > 0 { pool.has(to) }
+    }
+  }
+}
+
+// No arm of a pool stands higher than a square of it that has room. At the same height it has no
+// more, but for an odd unit on the left.
+pub proof fn rests_level(tank: Tank, with_room: Square, wet: Square) {
+  require with_room.is_inside(), tank.resting_in(with_room) < square_capacity
+  require tank.is_joined(with_room, wet)
+  claim tank.height(wet) <= tank.height(with_room)
+  claim if tank.height(wet) == tank.height(with_room) {
+    is_on_left = tank.tilt().on_screen(wet).column < tank.tilt().on_screen(with_room).column
+    tank.resting_in(wet) <= tank.resting_in(with_room) + Int(is_on_left)
+  }
+
+  pool = tank.flow.pool_at(tank.walls, with_room)
+  prove every from in pool {
+    every to: Square {
+      if grid.is_open_step(tank.walls, from, to) and tank.resting_in(to) > 0 { pool.has(to) }
+    }
+  } by {
+    flow.pool_is_whole(tank.flow, tank.walls, with_room, from, to)
+  }
+
+  prove tank.is_whole_pool(pool) and pool.has(with_room)
+  flow.pool_is_level(tank.flow, tank.walls, with_room, wet)
+}
+
 // Returns the positions in `units`, from the bottom of the screen up and from left to right.
 fn Tank.moving_order(self) -> List<Int> {
   claim grid.has_no_repeats(result) and every at in result { 0 <= at < @units.size }

@@ -44,6 +44,20 @@ test "it finds the same level on both sides of a wall that it can pass under" {
   expect amounts_in_row(tank, 5) == [2, 2, 2, 2, 2, 2]
 }
 
+test "the two arms of a U share one level, though they don't touch" {
+  // The arms are columns 1 and 3, which meet only in the bottom row.
+  var walls: List<Edge> = [at(2, 6).edge(:top), at(3, 6).edge(:right)]
+  for row in 1..=5 {
+    for column in 1..=3 { walls.push(at(column, row).edge(:right)) }
+  }
+
+  arm = each(1, 3)
+  tank = settled(walls, List.filled_by(6, row => at(arm, row + 1)))
+  expect amounts_in_row(tank, 6) == [4, 4, 4, 0, 0, 0]
+  expect amounts_in_row(tank, 5) == [4, 0, 4, 0, 0, 0]
+  expect amounts_in_row(tank, 4) == [2, 0, 2, 0, 0, 0]
+}
+
 test "once one side is full to the brim, the rest goes to the other" {
   walls = [at(1, 6).edge(:right), at(2, 5).edge(:bottom), at(3, 5).edge(:bottom)]
   tank = settled(walls, [at(2, 1), at(2, 2), at(2, 3), at(2, 4)])
@@ -94,12 +108,30 @@ fn random_tank(edit rng: random.Rng) -> (Set<Edge>, List<Square>) {
   (walls, filled)
 }
 
+// No unit could get lower by going through its pool to this square, nor even out the pool's arms.
+fn expect_level_with(tank: Tank, start: Square) {
+  amount = tank.amount_in([start])
+  if amount == 4 { return }
+
+  var pool: List<Square> = [start], done = 0
+  while pool.get(done) is some(square) {
+    done += 1
+    depth = tank.tilt().on_screen(square).row - tank.tilt().on_screen(start).row
+    expect depth > 0 or (depth == 0 and tank.amount_in([square]) <= amount + 1)
+    for side in Side.all {
+      next = grid.step(tank.walls, square, side) else continue
+      if next.is_inside() and tank.amount_in([next]) > 0 { pool.push_unique(next) }
+    }
+  }
+}
+
 // Says what a settled tank looks like, without regard to how the lemonade got there.
 fn expect_at_rest(tank: Tank) {
   tilt = tank.tilt()
   for square in grid.inside_squares() {
     amount = tank.amount_in([square])
     expect amount <= 4
+    expect_level_with(tank, square)
     if amount > 0 and grid.step(tank.walls, square, tilt.facing(:bottom)) is some(below) {
       expect below.is_inside() and tank.amount_in([below]) == 4
     }

@@ -120,3 +120,64 @@ pub proof fn amount_is_supported(flow: Flow, walls: Set<Edge>, square: Square, n
   amount_is_bounded(flow, walls, next)
   prove if flow.can_run(walls, square, next) { flow.can_reach(walls, square, next) }
 }
+
+// Returns this square and the wet ones that can be reached from it, or from where it drains to.
+pub spec fn Flow.pool_at(self, walls: Set<Edge>, low: Square) -> [Square] {
+  squares_where(square => square == low or @is_wet_near(walls, low, square))
+}
+
+spec fn Flow.is_wet_near(self, walls: Set<Edge>, low: Square, square: Square) -> Bool {
+  @amount_in(square) > 0 and @can_reach(walls, @landing(walls, low), square)
+}
+
+spec fn Flow.landing(self, walls: Set<Edge>, from: Square) -> Square {
+  if @can_fall(walls, from) { from.beside(@tilt.facing(:bottom)) } else { from }
+}
+
+// A pool has every wet square that touches it.
+pub proof fn pool_is_whole(flow: Flow, walls: Set<Edge>, low: Square, from: Square, to: Square) {
+  require flow.is_sound(walls), low.is_inside(), flow.pool_at(walls, low).has(from)
+  require is_open_step(walls, from, to), flow.amount_in(to) > 0
+  claim flow.pool_at(walls, low).has(to)
+
+  amount_is_bounded(flow, walls, from)
+  amount_is_bounded(flow, walls, to)
+  start = flow.landing(walls, low)
+  prove flow.can_reach(walls, start, start)
+  if flow.can_fall(walls, from) {
+    prove from == low
+    prove if flow.can_run(walls, to, from) { flow.can_reach(walls, to, from) }
+    prove to == start
+  } else {
+    prove flow.can_reach(walls, start, from)
+    prove flow.can_run(walls, from, to)
+    prove flow.can_reach(walls, start, to)
+  }
+}
+
+// If a square has room, the rest of its pool is below it or shares its deal.
+pub proof fn pool_is_level(flow: Flow, walls: Set<Edge>, low: Square, wet: Square) {
+  require flow.is_sound(walls), low.is_inside(), flow.amount_in(low) < square_capacity
+  require flow.pool_at(walls, low).has(wet)
+  claim flow.pool_at(walls, low).has(low)
+  claim flow.tilt.on_screen(wet).row >= flow.tilt.on_screen(low).row
+  claim if flow.tilt.on_screen(wet).row == flow.tilt.on_screen(low).row {
+    flow.amount_in(wet)
+      <= flow.amount_in(low)
+        + Int(flow.tilt.on_screen(wet).column < flow.tilt.on_screen(low).column)
+  }
+
+  amount_is_bounded(flow, walls, low)
+  amount_is_bounded(flow, walls, wet)
+  start = flow.landing(walls, low)
+  prove not flow.flooded.has(start) and flow.has_flat_surface(walls, start, flow.row(start))
+  if wet != low and flow.row(wet) == flow.row(low) {
+    prove start == low and not flow.flooded.has(wet)
+    reach_reverses(flow, walls, low, wet)
+    wet_is_in_pocket(flow, wet)
+    if flow.pockets.keys().first_where(squares => squares.has(wet)) is some(pocket) {
+      prove flow.is_pocket(walls, pocket) and pocket.has(low)
+      pocket_holds_shares(flow, walls, pocket)
+    }
+  }
+}

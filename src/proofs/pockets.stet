@@ -40,9 +40,12 @@ spec fn Flow.is_layered(self, walls: Set<Edge>) -> Bool {
     }
 }
 
+// What can be reached from here is a surface at this row, or is flooded and below it.
 spec fn Flow.has_flat_surface(self, walls: Set<Edge>, from: Square, row: Int) -> Bool {
   every to: Square {
-    if @can_reach(walls, from, to) { @flooded.has(to) or @row(to) == row }
+    if @can_reach(walls, from, to) {
+      if @flooded.has(to) { @row(to) > row } else { @row(to) == row }
+    }
   }
 }
 
@@ -250,7 +253,9 @@ spec fn Flow.rises_to(self, walls: Set<Edge>, pocket: [Square], from: Square, ro
   opaque
 
   every to: Square {
-    if @can_reach(walls, from, to) { @flooded.has(to) or @row(to) - Int(pocket.has(to)) == row }
+    if @can_reach(walls, from, to) {
+      if @flooded.has(to) { @row(to) > row } else { @row(to) - Int(pocket.has(to)) == row }
+    }
   }
 }
 
