@@ -24,6 +24,7 @@ pub type Game {
   claim @turn <= @furthest_turn <= @puzzle.course.turns.size
   claim @dividers.size <= @puzzle.solution.size
   claim every edge in @dividers { @puzzle.course.is_slot(edge) }
+  claim grid.has_no_repeats(@dividers)
 
 pub fn Game.new(take puzzle: Puzzle) -> Game {
   dividers = List<Edge>()
@@ -92,7 +93,7 @@ pub fn Game.toggle_divider(edit self, edge: Edge) {
   claim succeeds
     == ((old @dividers).has(edge)
       or (@puzzle.course.is_slot(edge) and old @dividers.size < @puzzle.solution.size))
-  claim if fails { identical(self, old self) }
+  claim if fails { identical(self, old self) } else { @turn == 0 and @furthest_turn == 0 }
   claim if succeeds {
     every other: Edge {
       @dividers.has(other) == ((old @dividers).has(other) != (other == edge))
@@ -105,9 +106,15 @@ pub fn Game.toggle_divider(edit self, edge: Edge) {
   @rebuild(@dividers + [edge])
 }
 
-pub fn Game.clear_dividers(edit self) { @rebuild([]) }
+pub fn Game.clear_dividers(edit self) {
+  claim @dividers.is_empty() and @turn == 0 and @furthest_turn == 0
+  claim identical(@puzzle, old @puzzle)
+
+  @rebuild([])
+}
 
 fn Game.rebuild(edit self, take dividers: List<Edge>) {
+  proved require grid.has_no_repeats(dividers)
   proved require dividers.size <= @puzzle.solution.size
   proved require every edge in dividers { @puzzle.course.is_slot(edge) }
 
@@ -120,7 +127,7 @@ fn Game.rebuild(edit self, take dividers: List<Edge>) {
 // Goes back or forward to the tank as it is after this many turns.
 pub fn Game.go_to(edit self, turn: Size) {
   require turn <= @last_turn()
-  claim @turn == turn
+  claim @turn == turn and @furthest_turn == max(old @furthest_turn, turn)
   claim identical(@stops, old @stops) and @dividers == old @dividers
   claim identical(@puzzle, old @puzzle)
 
@@ -133,4 +140,20 @@ pub fn Game.is_won(self) -> Bool {
     == (@turn == @puzzle.course.turns.size and @puzzle.course.served(@dividers) == @puzzle.order)
 
   @turn == @last_turn() and @puzzle.course.amounts_in_cups(@stops[@turn]) == @puzzle.order
+}
+
+// Every order can be filled: none of its layout's dividers is refused, and riding to the end wins.
+// Nothing in the program calls this. It's here for its claim.
+pub fn can_be_won(puzzle: Puzzle) -> Bool {
+  claim succeeds and result
+
+  var playing = Game.new(puzzle)
+  for placed, edge in puzzle.solution {
+    invariant identical(playing.puzzle, puzzle) and playing.dividers == puzzle.solution[..placed]
+
+    playing.toggle_divider(edge)
+  }
+
+  playing.go_to(playing.last_turn())
+  playing.is_won()
 }

@@ -1,3 +1,4 @@
+import random
 import ./rides
 
 fn first_game() -> Game { Game.new(rides.all()[0].puzzle) }
@@ -45,4 +46,11 @@ test "rewinding remembers how far the ride went, until a divider is moved" {
   expect game.turn == 1 and game.furthest_turn == 3
   game.toggle_divider(open_edge)
   expect game.turn == 0 and game.furthest_turn == 0
+}
+
+test "a new order is won by its layout" {
+  park = rides.all()
+  var rng = random.new(3)
+  fresh = park[each(0..park.size)].puzzle.with_new_order(edit rng) else panic("no new order")
+  expect can_be_won(fresh)
 }
