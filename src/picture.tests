@@ -2,8 +2,12 @@ import ./rides
 
 fn text_at(ride: Size, turn: Size) -> Text {
   riddle = rides.all()[ride].puzzle
+  text_of(riddle.course, riddle.course.ride(riddle.solution)[turn])
+}
+
+fn text_of(track: Course, stop: Tank) -> Text {
   var frame = Frame.new((columns, rows))
-  draw(edit frame, riddle.course, riddle.course.ride(riddle.solution)[turn], none)
+  draw(edit frame, track, stop, none)
   frame.text()
 }
 
@@ -21,8 +25,8 @@ test "the numbers in the picture are all that's in the tank, and all that left o
   ride = each(0..rides.all().size)
   riddle = rides.all()[ride].puzzle
   var spilled_before = 0
-  for turn, stop in riddle.course.ride(riddle.solution) {
-    numbers = text_at(ride, turn).bytes
+  for stop in riddle.course.ride(riddle.solution.filter(_ => each(true, false))) {
+    numbers = text_of(riddle.course, stop).bytes
       .split_where(byte => not (byte.is_digit() or byte == '-'))
       .filter_map(digits => digits.to_int())
     expect numbers.filter(number => number > 0).sum() == stop.amount_held()
