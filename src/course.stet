@@ -39,7 +39,6 @@ pub fn Course.new(drawing: Str, take turns: List<Turn>) -> Course {
   }
 
   for done, label in "ABC".bytes {
-    invariant are_apart(cups)
     invariant every cup in cups {
       every square in cup.squares { mark_on(drawing, square).upper_ascii() < 'A' + done }
     }

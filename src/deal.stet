@@ -31,7 +31,6 @@ pub fn Deal.next(edit self) -> Size {
   spec rounds = @shares[@shares.size - 1]
   prove @shares[..place].sum() == place * (rounds + 1)
   prove @shares[place..].sum() == (@shares.size - place) * rounds
-  prove @shares.sum() == rounds * @shares.size + place
   @shares[place] += 1
   place
 }

@@ -229,7 +229,6 @@ fn Flow.find_surface(self, walls: Set<Edge>, start: Square) -> Surface {
 
   var reached: List<Square> = [start], came_from = Map<Square, Square>(), done = 0
   while reached.get(done) is some(square) {
-    invariant every to, from in came_from { is_open_step(walls, from, to) }
     invariant every other: Square {
       reached.has(other) == (other == start or came_from.has(other))
     }
@@ -262,8 +261,6 @@ fn Flow.find_surface(self, walls: Set<Edge>, start: Square) -> Surface {
     }
   }
 
-  prove @is_closed(walls, reached)
-  prove every square: Square { reached.has(square) == @can_reach(walls, start, square) }
   reached.retain(square => not @flooded.has(square))
   reached.sort_by(square => @tilt.on_screen(square).column)
   Surface { squares: reached, came_from }

@@ -186,11 +186,7 @@ pub fn Tank.settle(edit self) {
   claim @tilt() == (old self).tilt() and @turns_taken == old @turns_taken
   claim @is_settled()
 
-  while not @is_settled() {
-    invariant @follows(old self)
-
-    @tick()
-  }
+  while not @is_settled() { @tick() }
 }
 
 // Returns the tank as it settles after this turn.

@@ -27,15 +27,11 @@ proof fn pocket_holds_shares(flow: Flow, walls: Set<Edge>, pocket: List<Square>)
   require flow.is_flat(walls), flow.is_pocket(walls, pocket)
   claim every at, square in pocket { flow.amount_in(square) == share_of(flow.pockets, pocket, at) }
 
-  prove grid.has_no_repeats(pocket)
   prove every at, square in pocket {
     flow.amount_in(square) == share_of(flow.pockets, pocket, at)
   } by {
-    prove not flow.flooded.has(square) and pocket.find(square) == at
     if flow.pockets.keys().first_where(squares => squares.has(square)) is some(other) {
       pockets_are_apart(flow, walls, pocket, other, square)
-    } else {
-      prove not flow.pockets.has(pocket)
     }
   }
 }
@@ -47,6 +43,7 @@ proof fn wet_is_in_pocket(flow: Flow, square: Square) {
     or any pocket, _ in flow.pockets { pocket.has(square) }
 }
 
+// Dealing a unit to a pocket adds it to the chosen square, and to no other.
 proof fn fill_keeps_amounts(
   before: Flow,
   after: Flow,
@@ -99,8 +96,8 @@ proof fn amount_is_bounded(flow: Flow, walls: Set<Edge>, square: Square) {
     flow.is_trapped(walls, square)
   }
 
-  wet_is_in_pocket(flow, square)
   prove flow.can_reach(walls, square, square)
+
   if not flow.flooded.has(square)
       and flow.pockets.keys().first_where(squares => squares.has(square)) is some(pocket) {
     prove flow.is_pocket(walls, pocket)
@@ -108,6 +105,7 @@ proof fn amount_is_bounded(flow: Flow, walls: Set<Edge>, square: Square) {
   }
 }
 
+// A wet square can't fall or spill, and what's open below it is flooded.
 pub proof fn amount_is_supported(flow: Flow, walls: Set<Edge>, square: Square, next: Square) {
   require flow.is_sound(walls)
   claim flow.amount_in(square) <= square_capacity
@@ -117,8 +115,6 @@ pub proof fn amount_is_supported(flow: Flow, walls: Set<Edge>, square: Square, n
   }
 
   amount_is_bounded(flow, walls, square)
-  amount_is_bounded(flow, walls, next)
-  prove if flow.can_run(walls, square, next) { flow.can_reach(walls, square, next) }
 }
 
 // Returns this square and the wet ones that can be reached from it, or from where it drains to.
@@ -172,9 +168,7 @@ pub proof fn pool_is_level(flow: Flow, walls: Set<Edge>, low: Square, wet: Squar
   start = flow.landing(walls, low)
   prove not flow.flooded.has(start) and flow.has_flat_surface(walls, start, flow.row(start))
   if wet != low and flow.row(wet) == flow.row(low) {
-    prove start == low and not flow.flooded.has(wet)
     reach_reverses(flow, walls, low, wet)
-    wet_is_in_pocket(flow, wet)
     if flow.pockets.keys().first_where(squares => squares.has(wet)) is some(pocket) {
       prove flow.is_pocket(walls, pocket) and pocket.has(low)
       pocket_holds_shares(flow, walls, pocket)

@@ -59,34 +59,13 @@ spec fn squares_where(is_wanted: fn(Square) -> Bool) -> [Square] {
   squares.filter(is_wanted)
 }
 
-// A unit can go nowhere from a way down.
-proof fn way_down_ends(flow: Flow, walls: Set<Edge>, from: Square) {
-  require flow.can_fall(walls, from) or not from.is_inside()
-  claim every to: Square { flow.can_reach(walls, from, to) == (to == from) }
-
-  prove flow.is_closed(walls, [from])
-}
-
-// A step that doesn't end at a way down can be taken backward.
-proof fn run_reverses(flow: Flow, walls: Set<Edge>, from: Square, to: Square) {
-  require flow.can_run(walls, from, to), to.is_inside(), not flow.can_fall(walls, to)
-  claim flow.can_run(walls, to, from)
-}
-
-// So a unit that can reach a trap can be reached from it.
+// A step that doesn't end at a way down can be taken backward, so a trap can reach any square that
+// reaches it.
 proof fn reach_reverses(flow: Flow, walls: Set<Edge>, from: Square, to: Square) {
   require flow.can_reach(walls, from, to), flow.is_trapped(walls, to)
   claim flow.can_reach(walls, to, from)
 
   beyond = squares_where(square => not flow.can_reach(walls, to, square))
-  prove every a in beyond {
-    every b: Square {
-      if flow.can_run(walls, a, b) { beyond.has(b) }
-    }
-  } by {
-    if flow.can_reach(walls, to, b) { run_reverses(flow, walls, a, b) }
-  }
-
   prove flow.is_closed(walls, beyond)
 }
 
@@ -111,13 +90,11 @@ proof fn surface_is_pocket(flow: Flow, walls: Set<Edge>, from: Square, squares: 
   claim flow.is_pocket(walls, squares)
 
   prove every square in squares { flow.is_pocket_of(walls, square, squares) } by {
-    prove flow.is_trapped(walls, square)
     reach_reverses(flow, walls, from, square)
   }
-
-  prove every square in squares { flow.row(square) == flow.row(squares[0]) }
 }
 
+// This pocket has flooded since before, and nothing else has.
 spec fn Flow.floods(self, before: Flow, pocket: [Square]) -> Bool {
   @tilt == before.tilt and every square: Square {
     @flooded.has(square) == (before.flooded.has(square) or pocket.has(square))
@@ -139,11 +116,6 @@ proof fn flood_leaves_others(
   claim after.is_pocket(walls, other)
 
   prove every from in other { after.is_pocket_of(walls, from, other) } by {
-    prove before.is_pocket_of(walls, from, other)
-    prove every square in pocket {
-      not before.flooded.has(square) and not before.can_reach(walls, from, square)
-    }
-
     flood_leaves_reach(before, after, walls, pocket, from)
   }
 }
@@ -162,7 +134,6 @@ proof fn flood_leaves_reach(
   }
 
   reached = squares_where(square => before.can_reach(walls, from, square))
-  prove before.is_closed(walls, reached)
   prove after.is_closed(walls, reached)
   reached_after = squares_where(square => after.can_reach(walls, from, square))
   prove after.is_closed(walls, reached_after)
@@ -187,8 +158,6 @@ proof fn flood_keeps_surface_flat(
     if before.can_reach(walls, from, to) { reach_reverses(before, walls, from, to) }
   }
 
-  prove before.has_flat_surface(walls, from, row)
-  prove before.rises_to(walls, pocket, from, row)
   region = squares_where(square => before.rises_to(walls, pocket, square, row))
   prove every a in region {
     every b: Square {
@@ -202,10 +171,9 @@ proof fn flood_keeps_surface_flat(
   prove every to: Square {
     if after.can_reach(walls, from, to) { before.rises_to(walls, pocket, to, row) }
   }
-
-  prove every to: Square { before.can_reach(walls, to, to) }
 }
 
+// A step that the flood has opened stays with surfaces at the same row.
 proof fn step_keeps_row(
   before: Flow,
   after: Flow,
@@ -221,29 +189,16 @@ proof fn step_keeps_row(
 
   prove before.can_reach(walls, from, from) and before.can_reach(walls, to, to)
 
-  if before.can_run(walls, from, to) {
-    prove every next: Square {
-      if before.can_reach(walls, to, next) { before.can_reach(walls, from, next) }
-    }
-  } else if pocket.has(from) {
+  if before.can_run(walls, from, to) { return }
+
+  if pocket.has(from) {
     // The step is up from the pocket, to a square that used to be a way down.
     prove before.is_pocket_of(walls, from, pocket)
-    prove not before.can_fall(walls, from) and not before.flooded.has(from)
-    prove before.row(to) == row and not pocket.has(to)
-    prove before.can_fall(walls, to) or not to.is_inside()
-    way_down_ends(before, walls, to)
   } else {
     // The step is from just above the pocket, either into it or sideways.
     below = from.beside(before.tilt.facing(:bottom))
-    prove before.can_fall(walls, from) and pocket.has(below) and not before.flooded.has(from)
-    prove before.row(from) == row and before.row(below) == row + 1
-    prove before.is_pocket_of(walls, below, pocket)
-      and before.has_flat_surface(walls, below, row + 1)
     if to != below {
       prove before.row(to) == row and is_open_step(walls, to, from)
-      prove not before.flooded.has(to)
-      prove before.has_flat_surface(walls, to, row)
-      prove every square in pocket { before.row(square) == row + 1 }
     }
   }
 }
@@ -312,6 +267,7 @@ proof fn same_flood_keeps_reach(before: Flow, after: Flow, walls: Set<Edge>) {
   }
 }
 
+// Dealing a unit to a pocket keeps every surface flat, whether or not the pocket floods.
 proof fn fill_keeps_flat(before: Flow, after: Flow, walls: Set<Edge>, pocket: List<Square>) {
   require before.is_flat(walls),
     before.is_pocket(walls, pocket),
