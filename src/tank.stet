@@ -1,6 +1,6 @@
 // The tank and its lemonade. Each unit is tracked by itself, from the station to wherever it ends.
 import ./flow { Flow, is_route, square_capacity }
-import ./grid { Edge, Square, Tilt, Turn, is_connected, is_walled_in }
+import ./grid { Edge, Square, Tilt, Turn, is_connected }
 
 pub type State = moving | resting | spilled(turn: Int)
 
@@ -256,6 +256,7 @@ pub proof fn rests_level(tank: Tank, with_room: Square, wet: Square) {
 
 // Returns the positions in `units`, from the bottom of the screen up and from left to right.
 fn Tank.moving_order(self) -> List<Int> {
+  claim result.size == @units.size
   claim grid.has_no_repeats(result) and every at in result { 0 <= at < @units.size }
 
   List.filled_by(@units.size, at => at).sorted_by(at => {
