@@ -17,6 +17,9 @@ SPEC.md is a short brief, so these were decided here. Each is the owner's to ove
 5. Every order can be filled with the dividers that I'm given.
 6. I win exactly when the ride is over and every cup holds what was ordered.
 7. Rewinding shows a turn just as it was, with the dividers that are in the tank now.
+8. What has spilled stays spilled, and each row of the log, with the spills above it, adds up to what I
+   started with.
+9. A star that I've earned is never taken away while the game is running.
 
 ## Other rules
 - Dividers can be changed at any turn, and that takes the ride back to the station.
@@ -27,6 +30,7 @@ SPEC.md is a short brief, so these were decided here. Each is the owner's to ove
 - The log shows only the turns that have been reached with the present dividers.
 - A key that's pressed during a turn's animation finishes that turn first, and then acts.
 - Only a ride's house order earns its star. Changing the order clears the dividers.
+- A new order that happens to ask for the same amounts as the house order counts as the house order.
 - A new order differs from the last, asks for some lemonade, and can't be filled with no dividers. It
   may not need all of them.
 - A tip points at the layout that the order came from, even if the player is close to another.

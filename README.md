@@ -36,25 +36,57 @@ To win the first ride, press Right three times, Down, Space, and then Enter four
 
 ## What's proved
 
+These hold for any walls, dividers and turns, on every call that returns.
+
+**The lemonade**
 - At every turn, the units in the tank plus those spilled equal the starting amount.
 - A unit only ever moves from a square to one that touches it, with no wall or divider between them.
+  So at each stop, it's on the same side of them as at the stop before, and as where it was poured.
+- A spilled unit stays where it fell, and the leaks of the turns so far add up to the amount spilled.
+- The ride starts upright, and each stop is the one before it, turned the course's way and settled.
+- At a stop, no square holds more than 4 units, and lemonade has a wall or a full square under it.
+- At a stop, each pool is level. No arm of it stands above a square of it that has room, and squares at
+  one height differ by one unit at most, with the odd units on the left.
+
+**Overflow**
+- The move that's chosen for a unit is a fall, if it can fall. If not, it's to the next of the ways down
+  that the unit can reach, which take turns from the left. If there are none, it's to the next square
+  of its pocket. That each tick makes those moves, lowest unit first, is only tested.
 - A deal gives out each unit once, its shares differ by one at most, and the odd units go to its first
-  places. Finding an overflow's ways down, and listing them from the left, is only tested.
-- Every order is what some layout of dividers serves, and those all stand where you may put one.
-- The game counts as won exactly when it's at the last turn and your dividers serve the order. Counting
-  what's in each cup is only tested.
+  places.
+
+**The game**
+- Every order is what some layout serves. Placing that layout is never refused, and riding it wins.
+- A new order differs from the last, asks for some lemonade, and can't be filled with no dividers.
+- The game counts as won exactly when it's at the last turn and your dividers serve the order.
+- A cup's amount is the units in its own squares. None is counted in two cups, or once it has spilled.
 - Every turn that you go back or forward to belongs to the dividers that are in the tank now.
 - A divider can be placed exactly when its edge is free, it's inside the tank and you have one left.
+  Placing or removing one takes the ride back to the station.
+- Each entry of the log has its own turn's direction and amounts. Its cups, its rest and the leaks so far
+  add up to the starting amount. Printing it as a row is only tested.
+- Going to a ride's last turn with its house order filled earns its star. Nothing else does, and nothing
+  takes a star away.
 
 ## What's only tested
 
-- That the lemonade always comes to rest, lies level, and neither hangs in the air nor overfills a
-  square. This is tried on random tanks, which are also compared with a plain model of the rules.
+- That the lemonade comes to rest at all, and with no panic. test/every_layout.stet rides all 87,449
+  layouts that the nine rides allow, and checks that each turn's animation ends, within three seconds,
+  in the stop that's scored.
+- That random tanks end each turn as they do in a plain model of the rules.
+- That a ride's walls, cups and lemonade are read rightly from its drawing.
+- That the order in which you place the dividers makes no difference.
 - That each ride can be won from the keyboard, and that its house order takes all of its dividers.
 - That a new order turns up when you ask for one.
-- The picture, the animation, the log and the keys. test/run.stet wins a ride on the built program.
+- The picture, the animation, the log's rows and the tips.
+- The keys, which are played at random against a plain account of the game. test/run.stet wins a ride on
+  the built program.
 
-Indexes, arithmetic and the functions' requirements that aren't proved are checked at run time.
+## What's checked at run time
+
+- That an order's layout uses each edge once, and only where you may put a divider. This is checked
+  whenever a puzzle is made, and the proof that every order can be won starts from there.
+- Indexes, arithmetic and the functions' other requirements, where they aren't proved.
 
 ## The code
 
@@ -64,3 +96,4 @@ Indexes, arithmetic and the functions' requirements that aren't proved are check
 | course, puzzle, rides | A tank and its turns, its order, and the drawings of the nine rides |
 | game, motion, app | The player's dividers and rewinding, a turn in progress, and the interface's state |
 | bitmap, picture, panel, view, main | The screen and the keys |
+| proofs/ | The lemmas, for flow, on why the lemonade lies level |
