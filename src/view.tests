@@ -85,12 +85,34 @@ test "the key that closes the rules does nothing else" {
   expect screen_after("? ") == screen_after("")
 }
 
+test "q closes the rules too, and only then quits" {
+  var state = App.new(1), session = ui.Session.new((80, 24))
+  session.send_keys("{first_solution}4?q")
+  screen = render(edit session, edit state)
+  expect not session.has_quit() and screen == screen_after("{first_solution}4")
+
+  session.send_keys("q")
+  _ = render(edit session, edit state)
+  expect session.has_quit()
+}
+
 test "a small terminal is told what's needed" {
   var state = App.new(1), session = ui.Session.new(each((79, 24), (80, 23), (30, 5)))
   expect render(edit session, edit state).contains("Make the terminal")
   session.send_keys("q")
   _ = render(edit session, edit state)
   expect session.has_quit()
+}
+
+test "the dividers survive what's typed while the terminal is too small" {
+  var state = App.new(1), session = ui.Session.new((80, 24))
+  session.send_keys(first_solution)
+  before = render(edit session, edit state)
+  session.resize((70, 24))
+  session.send_keys("c")
+  _ = render(edit session, edit state)
+  session.resize((80, 24))
+  expect render(edit session, edit state) == before
 }
 
 // Steers the cursor to an edge while the tank is upright.
