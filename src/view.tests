@@ -115,6 +115,49 @@ test "the dividers survive what's typed while the terminal is too small" {
   expect render(edit session, edit state) == before
 }
 
+// Every key that a terminal can report with no modifier, leaving out text that isn't ASCII.
+fn plain_keys() -> List<Key> {
+  named: List<Key> = [
+    :enter,
+    :tab,
+    :backspace,
+    :escape,
+    :up,
+    :down,
+    :left,
+    :right,
+    :home,
+    :end,
+    :page_up,
+    :page_down,
+    :insert,
+    :delete,
+    :function(1),
+  ]
+  named + List.filled_by(95, at => Key.char(Char(u8(' ' + at))))
+}
+
+type Cover = rules | size_warning | size_warning_over_rules
+
+test "while the board is covered, a key does only what the cover says" {
+  var state = App.new(1), session = ui.Session.new((80, 24))
+  cover = each(Cover.all)
+  session.send_keys(each("ot 2", "{first_solution}4t"))
+  if cover is not :size_warning { session.send_keys("?") }
+  _ = render(edit session, edit state)
+  if cover is not :rules { session.resize((80, 23)) }
+
+  for key in plain_keys() {
+    var after = copy state, typed = copy session
+    typed.send_event(:key(key, :plain))
+    _ = render(edit typed, edit after)
+    expect typed.has_quit() == (cover is not :rules and key == :char('q'))
+    expect after.is_showing_rules == (cover is :size_warning_over_rules)
+    expect after.attempts == state.attempts and after.current == state.current
+    expect after.cursor == state.cursor and after.motion is none
+  }
+}
+
 // Steers the cursor to an edge while the tank is upright.
 fn steer_to(edit state: App, edge: Edge) {
   if state.cursor.is_flat() != edge.is_flat() { press(edit state, :char('r')) }
