@@ -29,6 +29,8 @@ SPEC.md is a short brief, so these were decided here. Each is the owner's to ove
 - A pocket's odd units rest in its leftmost squares, though its surface is drawn flat.
 - The log shows only the turns that have been reached with the present dividers.
 - A key that's pressed during a turn's animation finishes that turn first, and then acts.
+- While the rules are showing, a key only closes them, even q. While the terminal is too small, q quits
+  and the game's other keys do nothing.
 - Only a ride's house order earns its star. Changing the order clears the dividers.
 - A new order that happens to ask for the same amounts as the house order counts as the house order.
 - A new order differs from the last, asks for some lemonade, and can't be filled with no dividers. It

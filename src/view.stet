@@ -38,6 +38,7 @@ pub fn show(edit state: App) {
   ui.with_size((columns, rows) => {
     if columns < min_columns or rows < min_rows {
       ui.text("Make the terminal at least {min_columns} by {min_rows}, or press q to quit.")
+      on_key(key => if key is :char('q') { ui.quit() })
     } else {
       ui.row(() => {
         ui.spacer()
@@ -48,14 +49,25 @@ pub fn show(edit state: App) {
       if state.is_showing_rules {
         ui.dialog("rules", "How to play", width: :fixed(78), () => rules_page())
       }
+
+      on_key(key => {
+        if key is :char('q') and not state.is_showing_rules {
+          ui.quit()
+        } else {
+          press(edit state, key)
+        }
+      })
     }
   })
 
   if state.motion is not none and ui.every("frame", motion.frame_time) { state.next_frame() }
+}
 
+// Takes the keys, but leaves the likes of Ctrl-C and Ctrl-Z to term_ui.
+fn on_key(handle: fn(Key)) {
   ui.intercept_keys(event => {
     :key(key, :plain) = event else return false
-    if key is :char('q') { ui.quit() } else { press(edit state, key) }
+    handle(key)
     true
   })
 }

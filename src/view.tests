@@ -104,6 +104,13 @@ test "a small terminal is told what's needed" {
   expect session.has_quit()
 }
 
+test "q quits even where there's no room for the size warning" {
+  var state = App.new(1), session = ui.Session.new(each((0, 0), (1, 1), (80, 0)))
+  session.send_keys("q")
+  _ = render(edit session, edit state)
+  expect session.has_quit()
+}
+
 test "the dividers survive what's typed while the terminal is too small" {
   var state = App.new(1), session = ui.Session.new((80, 24))
   session.send_keys(first_solution)
