@@ -39,3 +39,14 @@ test "a pool whose units don't divide evenly is drawn flat" {
   expect text_at(0, 2).lines()[18..20].map(line => line.trim_end())
     == ["     █  8                                █", "     █▄▄▄▄▄▄▄▄▄▄▄▄▄▄▄▄▄▄▄▄▄▄▄▄▄▄▄▄▄▄▄▄▄▄▄█"]
 }
+
+test "a top layer with fewer units than squares is drawn all the way across" {
+  // On Boomerang's third turn, 4 units lie on a pool that's 5 squares wide.
+  riddle = rides.all()[7].puzzle
+  pixels = paint_tank(riddle.course, riddle.course.ride(riddle.solution)[3])
+  film = List.filled_by(
+    5,
+    at => pixels.paint_at(margin_left + pitch * (at + 1) + 3, margin_top + 5 * pitch - 1),
+  )
+  expect film == List.filled(5, Paint.lemonade)
+}
