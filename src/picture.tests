@@ -1,3 +1,4 @@
+import random
 import ./rides
 
 fn text_at(ride: Size, turn: Size) -> Text {
@@ -49,4 +50,55 @@ test "a top layer with fewer units than squares is drawn all the way across" {
     at => pixels.paint_at(margin_left + pitch * (at + 1) + 3, margin_top + 5 * pitch - 1),
   )
   expect film == List.filled(5, Paint.lemonade)
+}
+
+const full_depth = pitch - 1
+
+// Counts the pixels of lemonade down the middle of a square.
+fn drawn_depth(pixels: Bitmap, tilt: Tilt, square: Square) -> Int {
+  (x, y) = corner(tilt, square)
+  List
+    .filled_by(full_depth, at => pixels.paint_at(x + pitch / 2, y + 1 + at))
+    .count(paint => paint is :lemonade)
+}
+
+// Returns this square, and those that the picture joins to it by lemonade.
+fn drawn_pool(pixels: Bitmap, stop: Tank, start: Square) -> List<Square> {
+  var pool: List<Square> = [start], done = 0
+  while pool.get(done) is some(square) {
+    done += 1
+    for side in Side.all {
+      next = grid.step(stop.walls, square, side) else continue
+      if next.is_inside() and drawn_depth(pixels, stop.tilt(), next) > 0 { pool.push_unique(next) }
+    }
+  }
+
+  pool
+}
+
+fn expect_drawn_level(pixels: Bitmap, stop: Tank, square: Square) {
+  tilt = stop.tilt()
+  row = tilt.on_screen(square).row
+  deep = drawn_depth(pixels, tilt, square)
+  pool = drawn_pool(pixels, stop, square)
+  level = pool.filter(other => tilt.on_screen(other).row == row)
+
+  // It's drawn wet, or full, just when the lemonade at its height is.
+  expect (deep > 0) == level.any(other => stop.resting_in(other) > 0)
+  expect (deep == full_depth) == level.all(other => stop.resting_in(other) == square_capacity)
+
+  // There's no step in the surface, or between its arms.
+  expect level.all(other => drawn_depth(pixels, tilt, other) == deep)
+  expect deep == full_depth or pool.all(other => tilt.on_screen(other).row >= row)
+}
+
+test "among any dividers, every pool is drawn with one flat surface" (seed: u64) {
+  var rng = random.new(seed)
+  park = rides.all()
+  track = park[rng.below(park.size)].puzzle.course
+  chance = 0.4 * rng.float()
+  for stop in track.ride(track.slots().filter(_ => rng.chance(chance))) {
+    pixels = paint_tank(track, stop)
+    for square in grid.inside_squares() { expect_drawn_level(pixels, stop, square) }
+  }
 }
