@@ -139,6 +139,9 @@ pub fn Flow.new(tilt: Tilt) -> Flow {
   Flow { tilt }
 }
 
+// Returns the squares of each pocket that a unit has come to rest in.
+pub fn Flow.layers(self) -> List<List<Square>> { @pockets.keys() }
+
 // Decides where the unit that's in this square goes, and counts it as having gone there.
 pub fn Flow.next_move(edit self, walls: Set<Edge>, from: Square) -> Move {
   require from.is_inside()

@@ -96,10 +96,10 @@ fn paint_streams(edit pixels: Bitmap, riding: Tank) {
 
 // This runs over the lines between squares, so the walls have to be painted after it.
 fn paint_lemonade(edit pixels: Bitmap, riding: Tank) {
-  for pool in pools(riding) {
-    for square in pool {
+  for layer in riding.layers() {
+    deep = depth(riding, layer)
+    for square in layer {
       (x, y) = corner(riding.tilt(), square)
-      deep = depth(riding, pool, square)
       pixels.fill(x, y + pitch - deep, pitch + 1, deep + 1, :lemonade)
     }
   }
@@ -114,13 +114,11 @@ fn paint_lemonade(edit pixels: Bitmap, riding: Tank) {
   }
 }
 
-// Returns how many pixels deep the pool is in this square. Odd units are averaged over their row,
-// so that the surface is flat.
-fn depth(riding: Tank, pool: [Square], square: Square) -> Int {
-  row = riding.tilt().on_screen(square).row
-  level = pool.filter(other => riding.tilt().on_screen(other).row == row)
-  units = level.sum(other => riding.resting_in(other))
-  (pitch - 1) * units / (square_capacity * level.size)
+// Returns how many pixels deep a layer is. Its units are averaged over its squares, so that the
+// surface is flat, and even one unit is enough to show.
+fn depth(riding: Tank, layer: [Square]) -> Int {
+  units = layer.sum(square => riding.resting_in(square))
+  max(1, (pitch - 1) * units / (square_capacity * layer.size))
 }
 
 // Returns the pixel in the middle of an edge, and whether the edge lies flat on the screen.
@@ -182,9 +180,9 @@ fn put_label(edit frame: Frame, tilt: Tilt, square: Square, text: Str, style: St
   frame.put(x + pitch / 2 - (text.size - 1) / 2, (y + pitch / 2) / 2, text, style)
 }
 
-// Groups the wet squares that touch with no wall between them.
+// Groups the squares that are drawn wet, and that touch with no wall between them.
 fn pools(riding: Tank) -> List<List<Square>> {
-  var unclaimed = Set.of(grid.inside_squares().filter(square => riding.resting_in(square) > 0))
+  var unclaimed = Set.of(riding.layers().flat_map(layer => layer))
   var found = List<List<Square>>()
   for first in grid.inside_squares() {
     if not unclaimed.swap_remove(first) { continue }

@@ -110,6 +110,10 @@ pub fn Tank.resting_in(self, square: Square) -> Size {
   @units.count(unit => unit.square == square and unit.state is :resting)
 }
 
+// Returns the lemonade at rest as layers, each of which is all the squares at one height of a pool.
+// If a layer has fewer units than squares, those on its right are empty.
+pub fn Tank.layers(self) -> List<List<Square>> { @flow.layers() }
+
 // Returns how much has escaped since the latest turn began.
 pub fn Tank.amount_leaked(self) -> Size {
   @units.count(unit => unit.state == :spilled(@turns_taken))
