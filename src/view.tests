@@ -60,6 +60,10 @@ test "rewinding shows what escaped on that turn" {
   expect screen_after("n4\x7f\x7f\x7f\x7f\x7f").contains("▸ 0")
 }
 
+test "Backspace rewinds on a terminal that sends it as Ctrl-H" {
+  expect screen_after("3\x08").contains("▸ 2")
+}
+
 test "a key that can't work says why, until the next key" {
   expect screen_after(" l ").contains("No dividers left")
   expect screen_after("jjr ").contains("already a wall")
