@@ -64,6 +64,24 @@ test "Backspace rewinds on a terminal that sends it as Ctrl-H" {
   expect screen_after("3\x08").contains("▸ 2")
 }
 
+// Each key that isn't a character, by the character that README.md pairs it with, and then the ways
+// that terminals send it.
+const spellings: List<(Str, List<Str>)> = [
+  ("k", ["\x1b[A", "\x1bOA"]),
+  ("j", ["\x1b[B", "\x1bOB"]),
+  ("l", ["\x1b[C", "\x1bOC"]),
+  ("h", ["\x1b[D", "\x1bOD"]),
+  (".", ["\r"]),
+  (",", ["\x7f", "\x08"]),
+]
+
+test "the arrows, Enter and Backspace work however the terminal sends them" {
+  (character, ways) = each(spellings)
+  before = each("2", "2?")
+  after = screen_after(before + each(ways))
+  expect after == screen_after(before + character) and after != screen_after(before)
+}
+
 test "a key that can't work says why, until the next key" {
   expect screen_after(" l ").contains("No dividers left")
   expect screen_after("jjr ").contains("already a wall")
