@@ -66,8 +66,12 @@ pub fn show(edit state: App) {
 // Takes the keys, but leaves the likes of Ctrl-C and Ctrl-Z to term_ui.
 fn on_key(handle: fn(Key)) {
   ui.intercept_keys(event => {
-    :key(key, :plain) = event else return false
-    handle(key)
+    match event {
+      :key(key, :plain) => handle(key)
+      :key(:char('h'), :ctrl) => handle(:backspace)  // This is how some terminals send it.
+      else => return false
+    }
+
     true
   })
 }
