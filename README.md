@@ -53,7 +53,9 @@ These hold for any walls, dividers and turns, on every call that returns.
   that the unit can reach, which take turns from the left. If there are none, it's to the next square
   of its pocket. That each tick makes those moves, lowest unit first, is only tested.
 - A deal gives out each unit once, its shares differ by one at most, and the odd units go to its first
-  places.
+  places. Every turn starts its deals afresh.
+- Those shares are even only while the ways down stay the same. When a side fills up, a new deal begins,
+  so the totals that leave a ledge's two ends can differ by more than one.
 
 **The game**
 - Every order is what some layout serves. Placing that layout is never refused, and riding it wins.

@@ -144,6 +144,9 @@ pub fn Tank.turn(edit self, turn: Turn) {
   claim @tilt() == (old self).tilt().after(turn) and @turns_taken == old @turns_taken + 1
   claim every unit in @units { unit.state is not :resting }
 
+  // Every deal starts again from the left, wherever an earlier turn's odd unit went.
+  claim identical(@flow, Flow.new(@tilt()))
+
   // The turn itself takes no unit anywhere.
   claim every at in 0..@units.size { @units[at].square == (old @units)[at].square }
 
