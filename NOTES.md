@@ -1,26 +1,7 @@
 # Notes
 
 ## Open questions
-SPEC.md is a short brief, so these were decided here. Each is the owner's to overrule.
-
-- **Which rule splits overflow?** It's dealt out a unit at a time to the ways down, from the left of
-  the screen. So two ends get half each, and an odd unit goes left.
-- **Does a side stop being a way down when it's full, or when enough is on its way to fill it?** When
-  it's full. So 16 units that land together on a ledge, with a 4-unit pocket at its right end, are dealt
-  8 and 8, and the pocket's extra 4 are dealt again: 10 end on the left, 4 in the pocket and 2 beyond it.
-  Following each unit to its end before dealing the next would give 8, 4 and 4. To see it, press
-  `nnnnnlll`, Space, `k`, Space, `hjjr`, Space and `1`. The two differ on about a dozen of the 87,449
-  layouts, and on no ride's own.
-- **Do the cups ride too?** Yes. They're fixed inside the tank, and empty out as it turns over.
-- **How does lemonade escape?** Through gaps in the tank's outer wall, which a divider can't plug.
-- **Is progress saved?** No, since the brief doesn't ask for it. Every ride is open from the start.
-- **Should `o`, `O`, `c` and `q` ask first?** They don't, and can't be undone. `O` discards a special
-  order for good, and is easily taken for the `0` of "Press 0 to go back".
-- **May a new order be the house order, or need fewer dividers than you get?** Yes, both. On the first
-  three rides, about three new orders in ten are the house order. On the last five, half or more can be
-  filled with a divider to spare.
-- **Does it have to be playable with no color?** Only roughly. Under NO_COLOR a flat divider looks like a
-  wall, the cursor can't be seen on either, and the thinnest layer on a floor shows only as its number.
+None.
 
 ## Rules that must always hold
 1. No lemonade appears or vanishes: what's in the tank plus what has spilled is what I started with.
@@ -33,20 +14,34 @@ SPEC.md is a short brief, so these were decided here. Each is the owner's to ove
 8. What has spilled stays spilled, and each row of the log, with the spills above it, adds up to what I
    started with.
 9. A star that I've earned is never taken away while the game is running.
+10. Undoing a step puts the ride back exactly as it was, and never takes a star away.
+11. A new order is never the house order, can be filled with my dividers, and can't be filled with fewer.
+12. If I keep doing what the tips say, from any layout, I win.
+13. With no color, at every stop, I can tell an open edge, a wall and a divider apart, find the cursor on
+    any of them, and see lemonade wherever there is some.
 
 ## Other rules
 - Dividers can be changed at any turn, and that takes the ride back to the station.
 - A divider is one square long and takes up no room. It may stand in the lemonade or in a cup.
+- A divider can't plug a gap in the outer wall.
 - Only the cups count. Spilling, leaving lemonade elsewhere and having dividers to spare are all allowed.
 - A side that has filled to its brim is no longer a way down, and the deal starts again from the left.
+  Until then it's dealt its share, even if enough to fill it is already on its way.
 - A pocket's odd units rest in its leftmost squares, though its surface is drawn flat, all the way across.
 - The log shows only the turns that have been reached with the present dividers.
 - A key that's pressed during a turn's animation finishes that turn first, and then acts.
 - While the rules are showing, a key only closes them, even q. While the terminal is too small, q quits
   and the game's other keys do nothing.
 - Only a ride's house order earns its star. Changing the order clears the dividers.
-- A new order that happens to ask for the same amounts as the house order counts as the house order.
-- A new order differs from the last, asks for some lemonade, and can't be filled with no dividers. It
-  may not need all of them.
-- A tip points at the layout that the order came from, even if the player is close to another.
+- A new order differs from the one that it replaces, and asks for some lemonade. `o` always finds one,
+  with no wait.
+- A step is a Space, `c`, `o` or `O` that changed the dividers or the order. So `c` with no dividers is no
+  step, though it takes the ride back to the station.
+- `u` brings back the order, the dividers, the turn shown and the log from just before this ride's latest
+  step, and leaves the cursor where it is. Each ride keeps all of its own steps. There's no redo. With no
+  step left, it says "Nothing to undo."
+- A tip is the first of these that applies. If my dividers fill the order, by whatever layout, it says to
+  ride. If I have none left, it points at the earliest placed of mine that isn't in the order's own
+  layout. Otherwise it points at the first edge of that layout that has no divider.
+- Every ride is open from the start. q quits at once, and no progress is saved.
 - Quitting with q exits with 0, Ctrl-C with 130, and having no terminal with 1.
