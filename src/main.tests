@@ -2,6 +2,7 @@
 import sockets { FakeSignals }
 import system { FakeEnv, FakeLog, FakeStdin, FakeStdout }
 import unix { FakeTerminal }
+import extra/tui
 
 with Env = FakeEnv.new(),
   Log = FakeLog.new(),
@@ -35,4 +36,42 @@ test "the terminal is put back after SIGTERM" {
 test "it says so if there's no terminal" {
   Terminal.attached = false
   expect main() == 1 and Log.lines.any(line => line.contains("can't use the terminal"))
+}
+
+const leave_full_screen = "\x1b[?1049l"
+
+// Plays a game under NO_COLOR, and returns the rows of the tank as they are just before it quits.
+fn tank_without_color(keys: Str) -> List<Text> {
+  run_as_written()
+  Env.vars["TERM"] = "xterm-256color"
+  Env.vars["NO_COLOR"] = "1"
+  Stdin.after(1s, keys)
+  Stdin.after(2s, "q")
+  expect main() == 0
+
+  var screen = tui.Pane.new(80, 24, 0)
+  _ = screen.push(Stdout.out.cut_bytes(leave_full_screen).0)
+  screen.frame(0).text().lines()[1..20].map(line => {
+    line.pad_end(80).char_list()[5..42].map(glyph => "{glyph}").join("")
+  })
+}
+
+test "without color, the cups' mouths look open, unlike the ledge above them" {
+  rows = tank_without_color("nn")
+  expect rows[6] == "█▄▄▄▄▄▄▄▄▄▄▄▄▄▄▄▄▄▄     ·     ·     █"
+  expect rows[12] == "█     ·     ▄     ·     ▄     ·     █"
+}
+
+test "without color, a divider differs from the ledge, and the cursor shows on both" {
+  (keys, ledge, divider) = each(
+    ("nn ", "█▄▄▄▄▄▄▄▄▄▄▄▄▄▄▄▄▄▄  ", "█     ·     ═►═══◄═  "),
+    ("nn k", "█▄▄▄▄▄▄▄▄▄▄▄▄►▄▄▄◄▄  ", "█     ·     ═══════  "),
+  )
+  rows = tank_without_color(keys)
+  expect rows[6].starts_with(ledge) and rows[9].starts_with(divider)
+}
+
+test "without color, a thin layer is drawn all along the floor, with its amount" {
+  expect tank_without_color("lllj 3")[17..]
+    == ["█░░8░░░░░░░░░░░░░░░░░░░░░░░░░░░░░░░░█", "█▄▄▄▄▄▄▄▄▄▄▄▄▄▄▄▄▄▄▄▄▄▄▄▄▄▄▄▄▄▄▄▄▄▄▄█"]
 }
