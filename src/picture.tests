@@ -102,3 +102,84 @@ test "among any dividers, every pool is drawn with one flat surface" (seed: u64)
     for square in grid.inside_squares() { expect_drawn_level(pixels, stop, square) }
   }
 }
+
+// The characters that a player with no color sees.
+data Screen { lines: List<List<Char>> }
+
+fn screen_without_color(track: Course, stop: Tank, cursor: Edge) -> Screen {
+  var frame = Frame.new((columns, rows))
+  draw(edit frame, track, stop, cursor)
+  Screen { lines: frame.text().lines().map(line => line.pad_end(columns).char_list()) }
+}
+
+// Returns the column and row of a place on the screen that's given in half squares, as an edge is.
+fn cell_at(x: Int, y: Int) -> (Int, Int) { (3 * x + 2, 3 * y / 2) }
+
+// Returns the characters along an edge or inside a square, leaving out its corners.
+fn Screen.shapes_at(self, x: Int, y: Int) -> List<Char> {
+  (column, row) = cell_at(x, y)
+  reach = if x % 2 == 0 { 2 } else { 0 }
+  top = if y % 2 == 0 { row - 1 } else { row }
+  @lines[top..row + 1].flat_map(line => copy line[column - reach..column + reach + 1])
+}
+
+// Returns the cell that each pair of the cursor's arrows points at.
+fn Screen.cursors(self) -> List<(Int, Int)> {
+  var found = List<(Int, Int)>()
+  for row, line in @lines {
+    if line.find('►') is some(left) and line.find('◄') is some(right) {
+      found.push(((left + right) / 2, row))
+    }
+  }
+
+  found
+}
+
+const wall_shapes = "█▄"
+const divider_shapes = "═║"
+const lemonade_shapes = "▒░"
+
+fn is_one_of(shape: Char, shapes: Str) -> Bool { shapes.char_list().has(shape) }
+
+fn expect_readable(screen: Screen, track: Course, stop: Tank, square: Square) {
+  for side in Side.all {
+    edge = square.edge(side)
+    allowed = if track.walls.has(edge) {
+      wall_shapes
+    } else if stop.walls.has(edge) {
+      divider_shapes
+    } else {
+      " {lemonade_shapes}"
+    }
+
+    place = stop.tilt().edge_on_screen(edge)
+    shapes = screen.shapes_at(place.x, place.y).filter(shape => not is_one_of(shape, "►◄"))
+    expect shapes.size >= 2 and shapes.all(shape => is_one_of(shape, allowed))
+  }
+
+  // A square looks wet just when there's lemonade at its height, and never has a wall in it.
+  spot = stop.tilt().on_screen(square)
+  inside = screen.shapes_at(2 * spot.column, 2 * spot.row)
+  is_wet = stop.resting_in(square) > 0 or stop.layers().any(layer => layer.has(square))
+  expect inside.any(shape => is_one_of(shape, lemonade_shapes)) == is_wet
+  expect not inside.any(shape => is_one_of(shape, "{wall_shapes}{divider_shapes}"))
+}
+
+test "without color, every edge, the cursor and all the lemonade can be read at each stop" (
+  seed: u64,
+) {
+  var rng = random.new(seed)
+  for ride in rides.all() {
+    track = ride.puzzle.course
+    chance = 0.4 * rng.float()
+    for stop in track.ride(track.slots().filter(_ => rng.chance(chance))) {
+      edges = grid.inside_squares().flat_map(square => Side.all.map(side => square.edge(side)))
+      cursor = rng.choice(edges.filter(edge => edge.is_inside())) else panic("there are edges")
+      screen = screen_without_color(track, stop, cursor)
+      for square in grid.inside_squares() { expect_readable(screen, track, stop, square) }
+
+      place = stop.tilt().edge_on_screen(cursor)
+      expect screen.cursors() == [cell_at(place.x, place.y)]
+    }
+  }
+}
