@@ -7,7 +7,9 @@ amount in each cup. There are nine rides, and each can deal you new orders.
     stet build
     tmp/main
 
-It needs a terminal of at least 80 by 24, and looks best with 256 colors.
+It needs a terminal of at least 80 by 24, and looks best with 256 colors. With none, as under
+NO_COLOR, walls are `█` and `▄`, dividers are `═` and `║`, lemonade is `▒` and `░`, and the cursor is
+between `►` and `◄`.
 
 ## Playing
 

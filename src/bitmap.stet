@@ -2,7 +2,7 @@
 import extra/tui { Color, Frame, Style }
 
 // When two pixels share a character, the later paint here is the glyph and the other is its
-// background. `solid` is the glyph when both are the same, so the picture reads without color too.
+// background. `solid` is the glyph when both are the same.
 pub table Paint | color: Color   | solid: Str {
   nothing       | :usual         | " "
   air           | :numbered(234) | " "
@@ -61,10 +61,15 @@ pub fn Bitmap.swung(self, degrees: Int, center_x: Int, center_y: Int) -> Bitmap 
 
 fn nearest(position: F64) -> Int { position.round().to_int() else panic("a position is small") }
 
-pub fn Bitmap.draw(self, edit frame: Frame) {
+pub fn Bitmap.draw(self, edit frame: Frame, has_color: Bool) {
   for row in 0..@height.ceil_div(2) {
     for column in 0..@width {
-      (glyph, style) = character(@paint_at(column, 2 * row), @paint_at(column, 2 * row + 1))
+      (glyph, style) = if has_color {
+        character(@paint_at(column, 2 * row), @paint_at(column, 2 * row + 1))
+      } else {
+        (@shape_at(column, 2 * row), Style {})
+      }
+
       frame.put(column, row, glyph, style)
     }
   }
@@ -80,4 +85,21 @@ fn character(upper: Paint, lower: Paint) -> (Str, Style) {
   }
 
   ("▄", Style { color: lower.color, background: upper.color })
+}
+
+// With no color, a half block can't say what it's made of. So only walls are blocks, and the rest
+// have shapes of their own. This is the shape for a pixel and the one below it.
+fn Bitmap.shape_at(self, x: Int, y: Int) -> Str {
+  (upper, lower) = (@paint_at(x, y), @paint_at(x, y + 1))
+  match if Int(upper) > Int(lower) { upper } else { lower } {
+    :wall | :cursor => character(upper, lower).0
+    :divider => {
+      is_flat = @paint_at(x - 1, y + 1) is :divider or @paint_at(x + 1, y + 1) is :divider
+      if is_flat { "═" } else { "║" }
+    }
+    :lemonade => if upper == lower { "▒" } else { "░" }
+    :stream => "░"
+    :guide => "·"
+    :nothing | :air | :cup_a | :cup_b | :cup_c => " "
+  }
 }

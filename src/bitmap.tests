@@ -1,6 +1,6 @@
 fn text_of(bitmap: Bitmap) -> Text {
   var frame = Frame.new((bitmap.width, bitmap.height.ceil_div(2)))
-  bitmap.draw(edit frame)
+  bitmap.draw(edit frame, has_color: each(true, false))
   frame.text().trim_end()
 }
 

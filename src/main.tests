@@ -40,11 +40,15 @@ test "it says so if there's no terminal" {
 
 const leave_full_screen = "\x1b[?1049l"
 
-// Plays a game under NO_COLOR, and returns the rows of the tank as they are just before it quits.
 fn tank_without_color(keys: Str) -> List<Text> {
+  Env.vars["NO_COLOR"] = "1"
+  tank_after(keys)
+}
+
+// Plays a game, and returns the rows of the tank as they are just before it quits.
+fn tank_after(keys: Str) -> List<Text> {
   run_as_written()
   Env.vars["TERM"] = "xterm-256color"
-  Env.vars["NO_COLOR"] = "1"
   Stdin.after(1s, keys)
   Stdin.after(2s, "q")
   expect main() == 0
@@ -74,4 +78,8 @@ test "without color, a divider differs from the ledge, and the cursor shows on b
 test "without color, a thin layer is drawn all along the floor, with its amount" {
   expect tank_without_color("lllj 3")[17..]
     == ["█░░8░░░░░░░░░░░░░░░░░░░░░░░░░░░░░░░░█", "█▄▄▄▄▄▄▄▄▄▄▄▄▄▄▄▄▄▄▄▄▄▄▄▄▄▄▄▄▄▄▄▄▄▄▄█"]
+}
+
+test "in color, the divider and the cursor are drawn as pixels" {
+  expect tank_after("nn ")[9] == "█     ▄     ▄▄▄▄▄▄▄     ▄     ▄     █"
 }

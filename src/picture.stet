@@ -17,10 +17,11 @@ const margin_top = 3
 
 const cup_paints: List<Paint> = [:cup_a, :cup_b, :cup_c]
 
-pub fn draw(edit frame: Frame, track: Course, riding: Tank, cursor: Edge?) {
-  var pixels = paint_tank(track, riding)
-  if cursor is some(edge) { paint_dashes(edit pixels, riding.tilt(), edge, :cursor) }
-  pixels.draw(edit frame)
+pub fn draw(edit frame: Frame, track: Course, riding: Tank, cursor: Edge?, has_color: Bool) {
+  var pixels = paint_tank(track, riding, has_color)
+  if has_color and cursor is some(edge) { paint_dashes(edit pixels, riding.tilt(), edge, :cursor) }
+  pixels.draw(edit frame, has_color)
+  if not has_color and cursor is some(edge) { put_arrows(edit frame, riding.tilt(), edge) }
   label_cups(edit frame, pixels, track, riding.tilt())
   label_pools(edit frame, riding)
   for square, amount in riding.leaks() {
@@ -29,9 +30,11 @@ pub fn draw(edit frame: Frame, track: Course, riding: Tank, cursor: Edge?) {
 }
 
 // Draws the tank partway through a swing, when there's no room for labels.
-pub fn draw_swung(edit frame: Frame, track: Course, riding: Tank, degrees: Int) {
+pub fn draw_swung(edit frame: Frame, track: Course, riding: Tank, degrees: Int, has_color: Bool) {
   half = pitch * grid.span / 2
-  paint_tank(track, riding).swung(degrees, margin_left + half, margin_top + half).draw(edit frame)
+  paint_tank(track, riding, has_color)
+    .swung(degrees, margin_left + half, margin_top + half)
+    .draw(edit frame, has_color)
 }
 
 pub fn cup_style(cup: Size) -> Style {
@@ -44,7 +47,7 @@ fn corner(tilt: Tilt, square: Square) -> (Int, Int) {
   (margin_left + pitch * (place.column - 1), margin_top + pitch * (place.row - 1))
 }
 
-fn paint_tank(track: Course, riding: Tank) -> Bitmap {
+fn paint_tank(track: Course, riding: Tank, has_color: Bool) -> Bitmap {
   tilt = riding.tilt()
   var pixels = Bitmap.new(columns, 2 * rows)
   pixels.fill(margin_left, margin_top, pitch * grid.span + 1, pitch * grid.span + 1, :air)
@@ -61,7 +64,7 @@ fn paint_tank(track: Course, riding: Tank) -> Bitmap {
   }
 
   paint_streams(edit pixels, riding)
-  paint_lemonade(edit pixels, riding)
+  paint_lemonade(edit pixels, riding, has_color)
   for edge in riding.walls { paint_edge(edit pixels, tilt, edge, :divider) }
   for edge in track.walls { paint_edge(edit pixels, tilt, edge, :wall) }
   pixels
@@ -95,9 +98,12 @@ fn paint_streams(edit pixels: Bitmap, riding: Tank) {
 }
 
 // This runs over the lines between squares, so the walls have to be painted after it.
-fn paint_lemonade(edit pixels: Bitmap, riding: Tank) {
+fn paint_lemonade(edit pixels: Bitmap, riding: Tank, has_color: Bool) {
+  // Even one unit has to show. The lowest pixel shares a character with the floor, so it takes
+  // color to see it.
+  min_depth = if has_color { 1 } else { 2 }
   for layer in riding.layers() {
-    deep = depth(riding, layer)
+    deep = max(min_depth, depth(riding, layer))
     for square in layer {
       (x, y) = corner(riding.tilt(), square)
       pixels.fill(x, y + pitch - deep, pitch + 1, deep + 1, :lemonade)
@@ -115,10 +121,10 @@ fn paint_lemonade(edit pixels: Bitmap, riding: Tank) {
 }
 
 // Returns how many pixels deep a layer is. Its units are averaged over its squares, so that the
-// surface is flat, and even one unit is enough to show.
+// surface is flat.
 fn depth(riding: Tank, layer: [Square]) -> Int {
   units = layer.sum(square => riding.resting_in(square))
-  max(1, (pitch - 1) * units / (square_capacity * layer.size))
+  (pitch - 1) * units / (square_capacity * layer.size)
 }
 
 // Returns the pixel in the middle of an edge, and whether the edge lies flat on the screen.
@@ -148,6 +154,14 @@ fn paint_dashes(edit pixels: Bitmap, tilt: Tilt, edge: Edge, paint: Paint) {
       pixels.fill(x, y + along, 1, 1, paint)
     }
   }
+}
+
+// Marks an edge where there's no color, and leaves whatever is there showing between the arrows.
+fn put_arrows(edit frame: Frame, tilt: Tilt, edge: Edge) {
+  (x, y, is_flat) = place_edge(tilt, edge)
+  reach = if is_flat { 2 } else { 1 }
+  frame.put(x - reach, y / 2, "►", Style { bold: true })
+  frame.put(x + reach, y / 2, "◄", Style { bold: true })
 }
 
 fn label_cups(edit frame: Frame, pixels: Bitmap, track: Course, tilt: Tilt) {

@@ -8,7 +8,7 @@ fn text_at(ride: Size, turn: Size) -> Text {
 
 fn text_of(track: Course, stop: Tank) -> Text {
   var frame = Frame.new((columns, rows))
-  draw(edit frame, track, stop, none)
+  draw(edit frame, track, stop, none, has_color: true)
   frame.text()
 }
 
@@ -44,7 +44,7 @@ test "a pool whose units don't divide evenly is drawn flat" {
 test "a top layer with fewer units than squares is drawn all the way across" {
   // On Boomerang's third turn, 4 units lie on a pool that's 5 squares wide.
   riddle = rides.all()[7].puzzle
-  pixels = paint_tank(riddle.course, riddle.course.ride(riddle.solution)[3])
+  pixels = paint_tank(riddle.course, riddle.course.ride(riddle.solution)[3], has_color: true)
   film = List.filled_by(
     5,
     at => pixels.paint_at(margin_left + pitch * (at + 1) + 3, margin_top + 5 * pitch - 1),
@@ -92,13 +92,13 @@ fn expect_drawn_level(pixels: Bitmap, stop: Tank, square: Square) {
   expect deep == full_depth or pool.all(other => tilt.on_screen(other).row >= row)
 }
 
-test "among any dividers, every pool is drawn with one flat surface" (seed: u64) {
+test "among any dividers, every pool is drawn with one flat surface" (seed: u64, has_color: Bool) {
   var rng = random.new(seed)
   park = rides.all()
   track = park[rng.below(park.size)].puzzle.course
   chance = 0.4 * rng.float()
   for stop in track.ride(track.slots().filter(_ => rng.chance(chance))) {
-    pixels = paint_tank(track, stop)
+    pixels = paint_tank(track, stop, has_color)
     for square in grid.inside_squares() { expect_drawn_level(pixels, stop, square) }
   }
 }
@@ -108,7 +108,7 @@ data Screen { lines: List<List<Char>> }
 
 fn screen_without_color(track: Course, stop: Tank, cursor: Edge) -> Screen {
   var frame = Frame.new((columns, rows))
-  draw(edit frame, track, stop, cursor)
+  draw(edit frame, track, stop, cursor, has_color: false)
   Screen { lines: frame.text().lines().map(line => line.pad_end(columns).char_list()) }
 }
 

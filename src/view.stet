@@ -34,7 +34,7 @@ const rules = """
   """
 
 // This runs again after every key or timer, so it changes the state only inside a handler.
-pub fn show(edit state: App) {
+pub fn show(edit state: App, has_color: Bool) {
   ui.with_size((columns, rows) => {
     if columns < min_columns or rows < min_rows {
       ui.text("Make the terminal at least {min_columns} by {min_rows}, or press q to quit.")
@@ -42,7 +42,7 @@ pub fn show(edit state: App) {
     } else {
       ui.row(() => {
         ui.spacer()
-        ui.column(width: :fixed(min_columns), () => board(state))
+        ui.column(width: :fixed(min_columns), () => board(state, has_color))
         ui.spacer()
       })
 
@@ -105,9 +105,12 @@ fn press(edit state: App, key: Key) {
   }
 }
 
-fn board(state: App) {
+fn board(state: App, has_color: Bool) {
   ui.row(height: :fixed(picture.rows), gap: 1, () => {
-    ui.canvas(width: :fixed(picture.columns), (edit frame) => draw_tank(edit frame, state))
+    ui.canvas(
+      width: :fixed(picture.columns),
+      (edit frame) => draw_tank(edit frame, state, has_color),
+    )
     panel.show(state)
   })
 
@@ -121,14 +124,14 @@ fn board(state: App) {
   }))
 }
 
-fn draw_tank(edit frame: Frame, state: App) {
+fn draw_tank(edit frame: Frame, state: App, has_color: Bool) {
   track = state.game().puzzle.course
-  watched =
-    state.motion else return picture.draw(edit frame, track, state.game().tank(), state.cursor)
+  watched = state.motion
+    else return picture.draw(edit frame, track, state.game().tank(), state.cursor, has_color)
   if watched.swing() == 0 {
-    picture.draw(edit frame, track, watched.tank, none)
+    picture.draw(edit frame, track, watched.tank, none, has_color)
   } else {
-    picture.draw_swung(edit frame, track, watched.tank, watched.swing())
+    picture.draw_swung(edit frame, track, watched.tank, watched.swing(), has_color)
   }
 }
 

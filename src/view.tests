@@ -6,7 +6,9 @@ import ./grid { Edge }
 const first_solution = "lllj "
 
 fn render(edit session: ui.Session, edit state: App) -> Text {
-  session.render((edit provider) => with ui.View = edit provider { show(edit state) }).text()
+  session
+    .render((edit provider) => with ui.View = edit provider { show(edit state, has_color: true) })
+    .text()
 }
 
 // Returns the text on the screen after these keys are typed.
