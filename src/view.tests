@@ -109,6 +109,11 @@ test "the key that closes the rules does nothing else" {
   expect screen_after("? ") == screen_after("")
 }
 
+test "no letter of the panel shows just right of the rules" {
+  line = screen_after("?").lines().first_where(line => line.contains("Place your dividers"))
+  expect line is some(text) and text.trim_end().ends_with("│")
+}
+
 test "q closes the rules too, and only then quits" {
   var state = App.new(1), session = ui.Session.new((80, 24))
   session.send_keys("{first_solution}4?q")
