@@ -114,6 +114,24 @@ test "no letter of the panel shows just right of the rules" {
   expect line is some(text) and text.trim_end().ends_with("│")
 }
 
+test "on any ride and at any size, the rules have their rows to themselves" {
+  var state = App.new(1)
+  state.is_showing_rules = true
+  for _ in 0..state.attempts.size {
+    for size in [(80, 24), (81, 24), (82, 25), (83, 30), (120, 40), (121, 41)] {
+      var session = ui.Session.new(size)
+      lines = render(edit session, edit state).lines().map(line => "{line.trim()}")
+      top = lines.find_where(line => line.contains("╭")) else panic("the page has no top")
+      bottom = lines.find_where(line => line.contains("╰")) else panic("the page has no bottom")
+      expect lines[top].starts_with("╭") and lines[top].ends_with("╮")
+      expect lines[top + 1..bottom].all(line => line.starts_with("│") and line.ends_with("│"))
+      expect lines[bottom].starts_with("╰") and lines[bottom].ends_with("╯")
+    }
+
+    state.change_ride(1)
+  }
+}
+
 test "q closes the rules too, and only then quits" {
   var state = App.new(1), session = ui.Session.new((80, 24))
   session.send_keys("{first_solution}4?q")
