@@ -47,7 +47,7 @@ pub fn show(edit state: App, has_color: Bool) {
       })
 
       if state.is_showing_rules {
-        ui.dialog("rules", "How to play", width: :fixed(78), () => rules_page())
+        ui.dialog("rules", "How to play", width: :fixed(min_columns), () => rules_page())
       }
 
       on_key(key => {
