@@ -252,6 +252,28 @@ test "following the tips wins" {
   expect screen_after(keys + "\r".repeat(9)).contains("Order filled")
 }
 
+const ride_tip = "Tip: your dividers are right. Ride to the end."
+const pick_up_tip = "Tip: pick up the divider at the cursor."
+
+fn state_after(keys: Str) -> App {
+  var state = App.new(1)
+  for key in keys.chars { press(edit state, :char(key)) }
+  state
+}
+
+test "a tip accepts a layout that wins, though it isn't the order's own" {
+  expect screen_after("nnlj t").contains(ride_tip)
+  expect state_after("nnlj t").cursor == state_after("nnlj ").cursor
+  screen = screen_after("nnlj t4")
+  expect screen.contains("▸ 4 ↻      0  12  12") and screen.contains("Order filled")
+}
+
+test "with no divider left, a tip says which to pick up" {
+  expect screen_after(" ht").contains(pick_up_tip)
+  expect state_after(" ht").cursor == state_after("").cursor
+  expect screen_after(" ht t 4").contains("Order filled")
+}
+
 test "a new order can be won, but only the house order earns the star" {
   screen = screen_after("ot 4")
   expect screen.contains("A special order") and screen.contains("Order filled")
