@@ -88,14 +88,17 @@ pub fn App.toggle_divider(edit self) {
   @attempts[@current].game.toggle_divider(@cursor) catch refusal { @notice = refusal.message }
 }
 
-// Points the cursor at a divider from the layout that the order came from, if one is missing.
 pub fn App.give_tip(edit self) {
-  missing = @game().puzzle.solution.filter(edge => not @game().dividers.has(edge))
-  if missing.first() is some(edge) {
-    @cursor = edge
-    @notice = "Tip: one way to fill this order has a divider at the cursor."
-  } else {
-    @notice = "Tip: your dividers are right. Ride to the end."
+  match @game().tip() {
+    :ride => @notice = "Tip: your dividers are right. Ride to the end."
+    :pick_up(edge) => {
+      @cursor = edge
+      @notice = "Tip: pick up the divider at the cursor."
+    }
+    :place(edge) => {
+      @cursor = edge
+      @notice = "Tip: one way to fill this order has a divider at the cursor."
+    }
   }
 }
 

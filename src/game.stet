@@ -142,6 +142,23 @@ pub fn Game.is_won(self) -> Bool {
   @turn == @last_turn() and @puzzle.course.amounts_in_cups(@stops[@turn]) == @puzzle.order
 }
 
+pub type Tip = ride | pick_up(Edge) | place(Edge)
+
+// Returns the next thing to do. Unless the dividers already fill the order, it leads toward the
+// order's own layout.
+pub fn Game.tip(self) -> Tip {
+  if @puzzle.course.amounts_in_cups(@stops[@last_turn()]) == @puzzle.order { return :ride }
+  if @spare_dividers() == 0 {
+    stray = @dividers.first_where(edge => not @puzzle.solution.has(edge))
+      else panic("the order's own layout fills it, however it was placed")
+    return :pick_up(stray)
+  }
+
+  missing = @puzzle.solution.first_where(edge => not @dividers.has(edge))
+    else panic("the layout has more dividers than are placed")
+  :place(missing)
+}
+
 // Every order can be filled: none of its layout's dividers is refused, and riding to the end wins.
 // Nothing in the program calls this. It's here for its claim.
 pub fn can_be_won(puzzle: Puzzle) -> Bool {

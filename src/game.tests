@@ -54,3 +54,14 @@ test "a new order is won by its layout" {
   fresh = park[each(0..park.size)].puzzle.with_new_order(edit rng) else panic("no new order")
   expect can_be_won(fresh)
 }
+
+test "a tip picks up the earliest divider that isn't the order's own, and only if none is left" {
+  var game = Game.new(rides.all()[5].puzzle)
+  own = copy game.puzzle.solution
+  (first, second) = each((open_edge, Edge { x: 10, y: 3 }), (Edge { x: 10, y: 3 }, open_edge))
+  game.toggle_divider(own[0])
+  game.toggle_divider(first)
+  expect game.tip() == :place(own[1])
+  game.toggle_divider(second)
+  expect game.tip() == :pick_up(first)
+}
