@@ -5,6 +5,7 @@ import /src/course { Course }
 import /src/grid { Edge }
 import /src/motion { Motion, frame_time }
 import /src/rides
+import ./choices { layouts }
 
 const longest_turn = 3s
 
@@ -22,17 +23,6 @@ fn check_layout(track: Course, layout: [Edge]) {
 
     if watched.tank != stops[at + 1] { panic("turn {at + 1} isn't as scored with {layout}") }
   }
-}
-
-// Returns every choice of at most this many of the slots.
-fn layouts(slots: [Edge], allowance: Int) -> List<List<Edge>> {
-  var found: List<List<Edge>> = [[]]
-  if allowance == 0 { return found }
-  for at, edge in slots {
-    for rest in layouts(slots[at + 1..], allowance - 1) { found.push(rest + [edge]) }
-  }
-
-  found
 }
 
 fn main() {

@@ -1,0 +1,57 @@
+import ./course { Course }
+import ./rides { Ride }
+
+fn each_ride() -> Ride {
+  park = rides.all()
+  park[each(0..park.size)]
+}
+
+test "a ride's layouts are read from its own lines" {
+  expect layouts_for("Mind the Gap").map(layout => rides.all()[1].puzzle.course.served(layout))
+    == [[4], [8], [12]]
+  expect layouts_for("Mind the").is_empty()
+  expect rides.all().sum(ride => layouts_for(ride.name).size) == listing.lines().size
+}
+
+// Adds all that can be served by adding up to `spare` of these slots to the layout.
+fn add_orders(
+  edit orders: Set<List<Size>>,
+  track: Course,
+  layout: List<Edge>,
+  slots: [Edge],
+  spare: Int,
+) {
+  orders.add(track.served(layout))
+  if spare == 0 { return }
+  for at, edge in slots {
+    add_orders(edit orders, track, layout + [edge], slots[at + 1..], spare - 1)
+  }
+}
+
+test "every listed order takes all of its ride's dividers" {
+  set_time_limit(120s)
+  ride = each_ride()
+  (track, allowance) = (ride.puzzle.course, ride.puzzle.allowance())
+  var too_easy = Set<List<Size>>()
+  add_orders(edit too_easy, track, [], track.slots(), allowance - 1)
+  for layout in layouts_for(ride.name) {
+    expect layout.size == allowance and not too_easy.has(track.served(layout))
+  }
+}
+
+fn arrangements(layout: [Edge]) -> List<List<Edge>> {
+  if layout.is_empty() { return [[]] }
+  layout.flat_map(last => {
+    arrangements(layout.filter(edge => edge != last)).map(rest => rest + [last])
+  })
+}
+
+// The tips rely on this, since the player may have placed some of the layout already.
+test "an order's own layout fills it, whichever divider is placed first" {
+  set_time_limit(120s)
+  ride = each_ride()
+  track = ride.puzzle.course
+  for layout in layouts_for(ride.name) + [ride.puzzle.solution] {
+    expect Set.of(arrangements(layout).map(placed => track.served(placed))).size == 1
+  }
+}
