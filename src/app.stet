@@ -4,6 +4,7 @@ import ./game { Game }
 import ./grid { Edge, Side }
 import ./motion { Motion }
 import ./rides { Ride }
+import ./specials
 
 // A ride, and the player's work on it.
 pub data Attempt { ride: Ride, game: Game, was_won: Bool = false }
@@ -57,12 +58,15 @@ pub fn App.game(self) -> read Game { @attempts[@current].game }
 pub fn App.change_ride(edit self, by: Int) { @current = (@current + by).floor_mod(@attempts.size) }
 
 pub fn App.take_new_order(edit self) {
+  // It isn't the house order, so it can't earn the star.
+  claim not @attempt().has_house_order()
+  claim @game().puzzle.order != (old self).game().puzzle.order
+
   edit attempt = @attempts[@current]
-  if attempt.game.puzzle.with_new_order(edit @rng) is some(fresh) {
-    attempt.game = Game.new(fresh)
-  } else {
-    @notice = "Nobody is waiting to order. Try again."
-  }
+  layouts = specials.layouts_for(attempt.ride.name)
+  fresh = attempt.game.puzzle.with_new_order(attempt.ride.puzzle.order, layouts, edit @rng)
+    else panic("every ride has at least two special orders")
+  attempt.game = Game.new(fresh)
 }
 
 pub fn App.take_house_order(edit self) {

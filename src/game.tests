@@ -1,5 +1,6 @@
 import random
 import ./rides
+import ./specials
 
 fn first_game() -> Game { Game.new(rides.all()[0].puzzle) }
 
@@ -51,7 +52,9 @@ test "rewinding remembers how far the ride went, until a divider is moved" {
 test "a new order is won by its layout" {
   park = rides.all()
   var rng = random.new(3)
-  fresh = park[each(0..park.size)].puzzle.with_new_order(edit rng) else panic("no new order")
+  ride = park[each(0..park.size)]
+  fresh = ride.puzzle.with_new_order(ride.puzzle.order, specials.layouts_for(ride.name), edit rng)
+    else panic("no new order")
   expect can_be_won(fresh)
 }
 

@@ -1,12 +1,17 @@
 import ./rides
+import ./specials
 
 test "every ride has new orders, which an empty tank doesn't fill and their layouts do" {
   set_time_limit(120s)
   park = rides.all()
-  var riddle = park[each(0..park.size)].puzzle, rng = random.new(7)
+  ride = park[each(0..park.size)]
+  var riddle = copy ride.puzzle, rng = random.new(7)
   for _ in 0..10 {
-    fresh = riddle.with_new_order(edit rng) else panic("no new order")
-    expect fresh.order != riddle.order and fresh.order.sum() > 0
+    fresh = riddle.with_new_order(ride.puzzle.order, specials.layouts_for(ride.name), edit rng)
+      else panic("no new order")
+    expect fresh.order != riddle.order
+      and fresh.order != ride.puzzle.order
+      and fresh.order.sum() > 0
     expect Set.of(fresh.solution).size == riddle.allowance()
     expect fresh.course.served([]) != fresh.order
     expect fresh.course.served(fresh.solution.reversed()) == fresh.order
@@ -34,5 +39,5 @@ test "a tank with no lemonade has no new order" {
   var rng = random.new(7)
   track = Course.new(dry_drawing, rides.all()[0].puzzle.course.turns)
   dry = Puzzle.new(track, course.dividers_in(dry_drawing))
-  expect dry.with_new_order(edit rng) is none
+  expect dry.with_new_order(dry.order, track.slots().map(edge => [edge]), edit rng) is none
 }

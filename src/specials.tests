@@ -55,3 +55,10 @@ test "an order's own layout fills it, whichever divider is placed first" {
     expect Set.of(arrangements(layout).map(placed => track.served(placed))).size == 1
   }
 }
+
+// So whatever the order is now, there's another to deal.
+test "every ride has at least two orders that aren't the house order, and ask for lemonade" {
+  ride = each_ride()
+  orders = Set.of(layouts_for(ride.name).map(layout => ride.puzzle.course.served(layout)))
+  expect orders.count(order => order != ride.puzzle.order and order.sum() > 0) >= 2
+}

@@ -321,6 +321,28 @@ test "a new order can be won, but only the house order earns the star" {
   expect screen_after(" O") == screen_after(" ")
 }
 
+// Presses o this many times on a ride, and returns the orders that it deals.
+fn orders_dealt(ride: Size, presses: Size) -> List<List<Size>> {
+  var state = state_after("n".repeat(ride)), orders = List<List<Size>>()
+  for _ in 0..presses {
+    press(edit state, :char('o'))
+    orders.push(state.game().puzzle.order)
+  }
+
+  orders
+}
+
+test "the second ride's new orders alternate between 4 and 8" {
+  orders = orders_dealt(1, 20)
+  expect Set.of(orders) == Set.of([[4], [8]])
+  for at in 1..orders.size { expect orders[at] != orders[at - 1] }
+}
+
+test "the new orders are all those that take every divider, but for the house order" {
+  expect Set.of(orders_dealt(0, 60)) == Set.of([[0, 16], [4, 12], [12, 4]])
+  expect Set.of(orders_dealt(5, 60)) == Set.of([[2, 0], [3, 0], [6, 0], [4, 8], [8, 2], [12, 4]])
+}
+
 test "a star is kept through a new order, and on going back to the house order" {
   keys = each("o", "oO", "O", "ot 4O", "oO4", "c4", "0 ")
   expect screen_after("{first_solution}4{keys}").contains("[★] 2")
@@ -397,7 +419,10 @@ test "the keys play as a plain account of the rules does" (seed: u64) {
     finished.finish_motion()
     expect finished.current == current
     expect finished.attempts.map(attempt => progress_of(attempt)) == park
-    if key == 'o' { expect state.game().puzzle.order != before.order }
+    if key == 'o' {
+      expect not [before.order, house_order].has(state.game().puzzle.order)
+    }
+
     if key == 'O' { expect state.game().puzzle.order == house_order }
   }
 }
