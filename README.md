@@ -19,6 +19,7 @@ between `►` and `◄`.
 | `r` | Rotate the cursor |
 | Space | Place a divider, or pick one up |
 | `c` | Clear the dividers |
+| `u` | Undo this ride's latest Space, `c`, `o` or `O`, as far back as you like |
 | Enter, or `.` | Take a turn |
 | Backspace, or `,` | Rewind a turn |
 | `0` to `9` | Go straight to that turn |

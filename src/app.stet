@@ -1,13 +1,29 @@
 // The state of the interface, and what the player can do to it. It knows nothing about the screen.
 import random
-import ./game { Game }
+import ./game { Game, Snapshot }
 import ./grid { Edge, Side }
 import ./motion { Motion }
 import ./rides { Ride }
 import ./specials
 
 // A ride, and the player's work on it.
-pub data Attempt { ride: Ride, game: Game, was_won: Bool = false }
+pub data Attempt {
+  ride: Ride,
+  game: Game,
+  was_won: Bool = false,
+  // The game as it was just before each step, oldest first. They're frozen because term_ui copies
+  // the state for every key and frame.
+  history: List<Frozen<Snapshot>> = [],
+}
+
+// Changes the game. If that changes the dividers or the order, it's a step that can be undone.
+fn Attempt.change_to(edit self, take next: Game) {
+  if next.dividers != @game.dividers or next.puzzle.order != @game.puzzle.order {
+    @history.push(Frozen.of(@game.snapshot()))
+  }
+
+  @game = next
+}
 
 pub fn Attempt.has_house_order(self) -> Bool { @game.puzzle.order == @ride.puzzle.order }
 
@@ -66,12 +82,12 @@ pub fn App.take_new_order(edit self) {
   layouts = specials.layouts_for(attempt.ride.name)
   fresh = attempt.game.puzzle.with_new_order(attempt.ride.puzzle.order, layouts, edit @rng)
     else panic("every ride has at least two special orders")
-  attempt.game = Game.new(fresh)
+  attempt.change_to(Game.new(fresh))
 }
 
 pub fn App.take_house_order(edit self) {
   edit attempt = @attempts[@current]
-  if not attempt.has_house_order() { attempt.game = Game.new(attempt.ride.puzzle) }
+  if not attempt.has_house_order() { attempt.change_to(Game.new(attempt.ride.puzzle)) }
 }
 
 // Moves the cursor one square toward this side of the screen, unless that would leave the tank.
@@ -89,7 +105,13 @@ pub fn App.rotate_cursor(edit self) {
 }
 
 pub fn App.toggle_divider(edit self) {
-  @attempts[@current].game.toggle_divider(@cursor) catch refusal { @notice = refusal.message }
+  var next = copy @game()
+  next.toggle_divider(@cursor) catch refusal {
+    @notice = refusal.message
+    return
+  }
+
+  @attempts[@current].change_to(next)
 }
 
 pub fn App.give_tip(edit self) {
@@ -106,7 +128,21 @@ pub fn App.give_tip(edit self) {
   }
 }
 
-pub fn App.clear_dividers(edit self) { @attempts[@current].game.clear_dividers() }
+pub fn App.clear_dividers(edit self) {
+  var next = copy @game()
+  next.clear_dividers()
+  @attempts[@current].change_to(next)
+}
+
+// Takes back this ride's latest step.
+pub fn App.undo(edit self) {
+  edit attempt = @attempts[@current]
+  if attempt.history.pop() is some(earlier) {
+    attempt.game = earlier.value.restored()
+  } else {
+    @notice = "Nothing to undo."
+  }
+}
 
 pub fn App.go_to(edit self, turn: Size) {
   // Filling the house order always earns the star.

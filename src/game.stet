@@ -31,6 +31,29 @@ pub fn Game.new(take puzzle: Puzzle) -> Game {
   Game { stops: puzzle.course.ride(dividers), puzzle, dividers, turn: 0, furthest_turn: 0 }
 }
 
+// A game without its stops, which take far more memory than the rest and can be ridden again.
+pub type Snapshot { puzzle: Puzzle, dividers: List<Edge>, turn: Size, furthest_turn: Size }
+  claim @turn <= @furthest_turn <= @puzzle.course.turns.size
+  claim @dividers.size <= @puzzle.solution.size
+  claim every edge in @dividers { @puzzle.course.is_slot(edge) }
+  claim grid.has_no_repeats(@dividers)
+
+pub fn Game.snapshot(self) -> Snapshot {
+  claim identical(result.restored(), self)
+
+  Snapshot { puzzle: @puzzle, dividers: @dividers, turn: @turn, furthest_turn: @furthest_turn }
+}
+
+pub fn Snapshot.restored(self) -> Game {
+  Game {
+    puzzle: @puzzle,
+    dividers: @dividers,
+    stops: @puzzle.course.ride(@dividers),
+    turn: @turn,
+    furthest_turn: @furthest_turn,
+  }
+}
+
 pub fn Game.last_turn(self) -> Size { @puzzle.course.turns.size }
 
 // Returns the tank as the player sees it now.

@@ -31,6 +31,7 @@ const rules = """
   space          place or pick up      0 to 9        go to that turn
   c              clear the dividers    n, p          next, previous ride
   t              get a tip             o, O          new order, house order
+  u              undo space, c, o or O
   """
 
 // This runs again after every key or timer, so it changes the state only inside a handler.
@@ -92,6 +93,7 @@ fn press(edit state: App, key: Key) {
     :char('r') => state.rotate_cursor()
     :char(' ') => state.toggle_divider()
     :char('c') => state.clear_dividers()
+    :char('u') => state.undo()
     :char('t') => state.give_tip()
     :enter | :char('.') => state.take_turn()
     :backspace | :char(',') => state.rewind()

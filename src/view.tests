@@ -353,7 +353,44 @@ test "changing the order clears the dividers, and starts the ride again" {
   expect screen_after("o 2O") == screen_after("")
 }
 
-const all_keys = "hjklr ct.,npoO?0123456789"
+test "undo brings back a special order with its dividers and log, and then goes further back" {
+  ridden = screen_after("o 4")
+  expect ridden.contains("▸ 4 ↻     16   0") and ridden.contains("A special order")
+  expect screen_after("o 4O") == screen_after("")
+  expect screen_after("o 4Ou") == ridden
+  expect screen_after("o 4Ouu") == screen_after("o")
+  expect screen_after("o 4Ouuu") == screen_after("")
+  expect screen_after("o 4Ouuuu").contains("Nothing to undo.")
+  expect state_after("o 4Ouuuu").attempts == state_after("").attempts
+}
+
+test "each ride undoes its own steps, and keeps its star" {
+  keys = "{first_solution}4k Onu"
+  expect screen_after(keys).contains("Nothing to undo.")
+  screen = screen_after("{keys}pu")
+  expect screen.contains("▸ 0") and screen.contains("Dividers left: 1")
+  expect screen.contains("[★] 2")
+}
+
+test "a key that changes neither the dividers nor the order is no step" {
+  keys = each("c", "4c", "O", "jjr ", "t", "..,", "np")
+  expect screen_after("{keys}u").contains("Nothing to undo.")
+}
+
+test "undo leaves the cursor, and brings back a rewound turn and a turn that was in motion" {
+  // The c stands the tank upright, so the l after it goes the way that j does at turn 1.
+  expect screen_after(" 31clu") == screen_after(" 31j")
+  expect screen_after(" ..cu") == screen_after(" 2")
+}
+
+test "after an undo, the tips are for the order that came back" {
+  expect screen_after("oOut") == screen_after("ot")
+  expect screen_after("oOut 4").contains("Order filled")
+}
+
+test "the rules list u" { expect screen_after("?").contains("u              undo") }
+
+const all_keys = "hjklr ctu.,npoO?0123456789"
 
 test "no keys lose the cursor or overflow the screen" (choices: List<u8>) {
   var state = App.new(1), session = ui.Session.new((80, 24))
@@ -380,18 +417,21 @@ fn Progress.restart(edit self, take dividers: Set<Edge>) {
 // Random keys would seldom win, so these lean toward following tips and riding to the end.
 const key_runs: List<Str> = [
   "t ", "t t ", "4", "4", "6", "8", ".", "..", ",", "0", "2", " ", "l ", "rj ", "c", "o", "O", "n",
-  "p",
+  "p", "u", "u", "uu",
 ]
 
 test "the keys play as a plain account of the rules does" (seed: u64) {
   var rng = random.new(seed), state = App.new(seed)
   var park = List.filled(9, Progress {}), current = rng.below(9)
+  var steps = List.filled(9, List<(Progress, Game)>())
   state.change_ride(current)
   for key in List.filled_by(40, _ => key_runs[rng.below(key_runs.size)]).join("").chars {
     (before, cursor) = (state.game().puzzle, state.cursor)
     (track, house_order) = (before.course, state.attempt().ride.puzzle.order)
+    game_before = copy settled(state).game()
     press(edit state, :char(key))
     edit progress = park[current]
+    progress_before = copy progress
     match key {
       ' ' => if progress.dividers.has(cursor) {
         progress.restart(progress.dividers.difference(Set.of([cursor])))
@@ -400,6 +440,12 @@ test "the keys play as a plain account of the rules does" (seed: u64) {
       }
       'c' | 'o' => progress.restart(Set())
       'O' => if before.order != house_order { progress.restart(Set()) }
+      'u' => if steps[current].pop() is some((earlier, earlier_game)) {
+        progress = Progress { ..earlier, has_star: progress.has_star }
+        expect state.game() == earlier_game and state.cursor == cursor
+      } else {
+        expect state.notice == "Nothing to undo." and state.game() == game_before
+      }
       '.' => progress.turn = min(progress.turn + 1, track.turns.size)
       ',' => progress.turn = max(progress.turn - 1, 0)
       'n' => current = (current + 1) % 9
@@ -409,14 +455,20 @@ test "the keys play as a plain account of the rules does" (seed: u64) {
       }
     }
 
+    is_step = match key {
+      ' ' | 'c' => progress.dividers != progress_before.dividers
+      'o' => true
+      'O' => before.order != house_order
+      else => false
+    }
+
+    if is_step { steps[current].push((progress_before, game_before)) }
     progress.furthest_turn = max(progress.furthest_turn, progress.turn)
-    if progress.turn == track.turns.size and before.order == house_order {
+    if key != 'u' and progress.turn == track.turns.size and before.order == house_order {
       if track.served(progress.dividers.keys()) == house_order { progress.has_star = true }
     }
 
-    // A turn that's in motion is left for the next key to finish, so this looks at a copy.
-    var finished = copy state
-    finished.finish_motion()
+    finished = settled(state)
     expect finished.current == current
     expect finished.attempts.map(attempt => progress_of(attempt)) == park
     if key == 'o' {
@@ -425,6 +477,12 @@ test "the keys play as a plain account of the rules does" (seed: u64) {
 
     if key == 'O' { expect state.game().puzzle.order == house_order }
   }
+}
+
+// A turn that's in motion is left for the next key to finish, so the tests look at a copy.
+fn settled(take state: App) -> App {
+  state.finish_motion()
+  state
 }
 
 fn progress_of(attempt: app.Attempt) -> Progress {
