@@ -34,6 +34,19 @@ pub spec fn Attempt.deserves_star(self) -> Bool {
     and @game.puzzle.order == @ride.puzzle.order
 }
 
+// If the dividers or the order have changed, the earlier game has been added to the history. If
+// not, the history is as it was.
+spec fn Attempt.remembers(self, earlier: Attempt) -> Bool {
+  steps = earlier.history.size
+  if @game.dividers == earlier.game.dividers and @game.puzzle.order == earlier.game.puzzle.order {
+    identical(@history, earlier.history)
+  } else {
+    @history.size == steps + 1
+      and identical(@history[..steps], earlier.history[..])
+      and identical(@history[steps].value, earlier.game.snapshot())
+  }
+}
+
 pub type App {
   pub readonly attempts: List<Attempt>,
   pub readonly current: Size = 0,
@@ -56,6 +69,11 @@ pub type App {
         not @attempts[at].was_won or @attempts[at].deserves_star()
       }
     }
+  }
+  // No action changes the dividers or the order without leaving a step to undo, or loses a step.
+  claim every method except [undo] {
+    @attempts.size == old @attempts.size
+      and every at, before in old @attempts { @attempts[at].remembers(before) }
   }
 
 // The seed chooses the new orders.
@@ -136,6 +154,17 @@ pub fn App.clear_dividers(edit self) {
 
 // Takes back this ride's latest step.
 pub fn App.undo(edit self) {
+  claim @cursor == old @cursor and @current == old @current
+  claim every at, before in old @attempts {
+    steps = before.history.size
+    if at == @current and steps > 0 {
+      identical(@attempts[at].game, before.history[steps - 1].value.restored())
+        and identical(@attempts[at].history[..], before.history[..steps - 1])
+    } else {
+      identical(@attempts[at], before)
+    }
+  }
+
   edit attempt = @attempts[@current]
   if attempt.history.pop() is some(earlier) {
     attempt.game = earlier.value.restored()

@@ -39,7 +39,7 @@ pub type Snapshot { puzzle: Puzzle, dividers: List<Edge>, turn: Size, furthest_t
   claim grid.has_no_repeats(@dividers)
 
 pub fn Game.snapshot(self) -> Snapshot {
-  claim identical(result.restored(), self)
+  claim if result.restored() returns again { identical(again, self) }
 
   Snapshot { puzzle: @puzzle, dividers: @dividers, turn: @turn, furthest_turn: @furthest_turn }
 }
@@ -170,6 +170,15 @@ pub type Tip = ride | pick_up(Edge) | place(Edge)
 // Returns the next thing to do. Unless the dividers already fill the order, it leads toward the
 // order's own layout.
 pub fn Game.tip(self) -> Tip {
+  claim (result is :ride) == (@puzzle.course.served(@dividers) == @puzzle.order)
+  claim if result is :pick_up(edge) {
+    @spare_dividers() == 0 and @dividers.has(edge) and not @puzzle.solution.has(edge)
+  }
+
+  claim if result is :place(edge) {
+    @spare_dividers() > 0 and @puzzle.solution.has(edge) and not @dividers.has(edge)
+  }
+
   if @puzzle.course.amounts_in_cups(@stops[@last_turn()]) == @puzzle.order { return :ride }
   if @spare_dividers() == 0 {
     stray = @dividers.first_where(edge => not @puzzle.solution.has(edge))
@@ -196,4 +205,37 @@ pub fn can_be_won(puzzle: Puzzle) -> Bool {
 
   playing.go_to(playing.last_turn())
   playing.is_won()
+}
+
+// From any layout, doing what the tips say is never refused, and wins within two tips for each
+// divider. Nothing in the program calls this. It's here for its claim.
+pub fn tips_win(start: Game) -> Bool {
+  claim succeeds and result
+
+  var playing = copy start
+  for followed in 0..2 * start.puzzle.allowance() {
+    invariant identical(playing.puzzle, start.puzzle)
+    invariant changes_between(playing.dividers, start.puzzle.solution)
+      <= 2 * start.puzzle.allowance() - followed
+
+    (:pick_up(edge) | :place(edge)) = playing.tip() else break
+    spec before = playing.dividers
+    playing.toggle_divider(edge)
+    proof toggling_gets_closer(before, playing.dividers, start.puzzle.solution, edge)
+  }
+
+  playing.go_to(playing.last_turn())
+  playing.tip() is :ride and playing.is_won()
+}
+
+// How many dividers have to be picked up or placed, to get from one layout to the other.
+spec fn changes_between(from: [Edge], to: [Edge]) -> Int {
+  from.count(edge => not to.has(edge)) + to.count(edge => not from.has(edge))
+}
+
+proof fn toggling_gets_closer(before: [Edge], after: [Edge], goal: [Edge], edge: Edge) {
+  require before.has(edge) != goal.has(edge)
+  require after
+    == if before.has(edge) { before.filter(other => other != edge) } else { before + [edge] }
+  claim changes_between(after, goal) < changes_between(before, goal)
 }
