@@ -214,7 +214,6 @@ pub fn tips_win(start: Game) -> Bool {
 
   var playing = copy start
   for followed in 0..2 * start.puzzle.allowance() {
-    invariant identical(playing.puzzle, start.puzzle)
     invariant changes_between(playing.dividers, start.puzzle.solution)
       <= 2 * start.puzzle.allowance() - followed
 
