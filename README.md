@@ -62,7 +62,8 @@ These hold for any walls, dividers and turns, on every call that returns.
 
 **The game**
 - Every order is what some layout serves. Placing that layout is never refused, and riding it wins.
-- A new order differs from the last, asks for some lemonade, and can't be filled with no dividers.
+- A new order is never the house order. It differs from the last, asks for some lemonade, and can't be
+  filled with no dividers. That it takes all of them is only tested.
 - The game counts as won exactly when it's at the last turn and your dividers serve the order.
 - A cup's amount is the units in its own squares. None is counted in two cups, or once it has spilled.
 - Every turn that you go back or forward to belongs to the dividers that are in the tank now.
@@ -71,7 +72,11 @@ These hold for any walls, dividers and turns, on every call that returns.
 - Each entry of the log has its own turn's direction and amounts. Its cups, its rest and the leaks so far
   add up to the starting amount. Printing it as a row is only tested.
 - Going to a ride's last turn with its house order filled earns its star. Nothing else does, and nothing
-  takes a star away.
+  takes a star away, not even an undo.
+- Every change to a ride's dividers or order leaves one step to undo, and nothing else does. Undoing it
+  brings back that ride's game exactly as it was, and leaves the cursor and the other rides alone.
+- A tip is to ride exactly when your dividers fill the order. Any other tip can be followed, and from any
+  layout, following them wins within two tips for each divider. This rests on a check at run time, below.
 
 ## What's only tested
 
@@ -82,8 +87,11 @@ These hold for any walls, dividers and turns, on every call that returns.
 - That a ride's walls, cups and lemonade are read rightly from its drawing.
 - That the order in which you place the dividers makes no difference.
 - That each ride can be won from the keyboard, and that its house order takes all of its dividers.
-- That a new order turns up when you ask for one.
-- The picture, the animation, the log's rows and the tips.
+- That a new order always turns up, and can't be filled with a divider to spare. They come from
+  src/specials.txt, and test/specials.stet rides every layout to check that it lists exactly the orders
+  that take all of a ride's dividers. If you change a ride, that script says how to write the list again.
+- Which divider or edge a tip picks when it has a choice, and its words and cursor on the screen.
+- The picture, with color and without, the animation and the log's rows.
 - The keys, which are played at random against a plain account of the game. test/run.stet wins a ride on
   the built program.
 
@@ -91,6 +99,8 @@ These hold for any walls, dividers and turns, on every call that returns.
 
 - That an order's layout uses each edge once, and only where you may put a divider. This is checked
   whenever a puzzle is made, and the proof that every order can be won starts from there.
+- That an order's own layout fills it however its dividers were placed. A tip to pick one up checks this,
+  and the tests try each order's layout in every sequence.
 - Indexes, arithmetic and the functions' other requirements, where they aren't proved.
 
 ## The code
@@ -99,6 +109,7 @@ These hold for any walls, dividers and turns, on every call that returns.
 |-|-|
 | grid, deal, flow, tank | The geometry, the rule for splitting, where a unit goes, and the lemonade itself |
 | course, puzzle, rides | A tank and its turns, its order, and the drawings of the nine rides |
-| game, motion, app | The player's dividers and rewinding, a turn in progress, and the interface's state |
+| specials | The layouts that new orders come from |
+| game, motion, app | The player's dividers, rewinding and tips, a turn in progress, and the interface's state with its undo |
 | bitmap, picture, panel, view, main | The screen and the keys |
 | proofs/ | The lemmas, for flow, on why the lemonade lies level |
