@@ -13,12 +13,17 @@ None.
 7. Rewinding shows a turn just as it was, with the dividers that are in the tank now.
 8. What has spilled stays spilled, and each row of the log, with the spills above it, adds up to what I
    started with.
-9. A star that I've earned is never taken away while the game is running.
-10. Undoing a step puts the ride back exactly as it was, and never takes a star away.
+9. A star or a filled special is only ever earned by filling that order. It's never taken away, and once
+   saved is never lost, whether I undo, quit, get killed or start a second game.
+10. Undoing a step puts the ride back exactly as it was, but for its star and filled specials.
 11. A new order is never the house order, can be filled with my dividers, and can't be filled with fewer.
 12. If I keep doing what the tips say, from any layout, I win.
 13. With no color, at every stop, I can tell an open edge, a wall and a divider apart, find the cursor on
     any of them, and see lemonade wherever there is some.
+14. Quitting and starting again changes nothing: my park is as I left it, and every rule holds as if I'd
+    played straight on.
+15. If the game is killed at any moment, the save stays whole, and lacks at most the last second's play.
+16. A file that's refused is never changed, and no file crashes the game.
 
 ## Other rules
 - Dividers can be changed at any turn, and that takes the ride back to the station.
@@ -34,7 +39,9 @@ None.
   and the game's other keys do nothing.
 - Only a ride's house order earns its star. Changing the order clears the dividers.
 - A new order differs from the one that it replaces, and asks for some lemonade. `o` always finds one,
-  with no wait.
+  with no wait. It's one that I haven't filled, if there's any besides the present order.
+- A special order counts as filled, once, when I reach the last turn with it filled, tips or not. The
+  panel always shows the ride's count, and "done" beside a special order that I've filled.
 - A step is a Space, `c`, `o` or `O` that changed the dividers or the order. So `c` with no dividers is no
   step, though it takes the ride back to the station.
 - `u` brings back the order, the dividers, the turn shown and the log from just before this ride's latest
@@ -43,5 +50,19 @@ None.
 - A tip is the first of these that applies. If my dividers fill the order, by whatever layout, it says to
   ride. If I have none left, it points at the earliest placed of mine that isn't in the order's own
   layout. Otherwise it points at the first edge of that layout that has no divider.
-- Every ride is open from the start. q quits at once, and no progress is saved.
-- Quitting with q exits with 0, Ctrl-C with 130, and having no terminal with 1.
+- Every ride is open from the start.
+- The save has the ride and the cursor, and each ride's order, dividers, turn shown, log, star, filled
+  specials and undo steps. It doesn't have the last key's message, or whether the rules were showing.
+- A turn that's being animated is saved as finished, with whatever it earns.
+- Saving never makes a key lag, even with 10,000 undo steps.
+- The game doesn't start if its file can't be read, its folder can't be made, it's damaged or it's in use.
+  It says why in one line that names the file. Nor does it start with no HOME and neither option.
+- A save is damaged if it's empty, cut short, altered or not a save, or if it holds what the rules forbid,
+  even in an undo step.
+- If saving fails, I can play on, even in a folder that was read-only from the start. "Not saved" shows
+  until a save works, which is tried again at each change and on quitting.
+- If something else puts other contents in the file while I play, they're left alone, and saving fails. If
+  it removes the file, the next save writes it again.
+- Quitting with q exits with 0, Ctrl-C with 130, and a usage error with 2. A refused file or having no
+  terminal exits with 1, and so do q and Ctrl-C if the last save fails. After a signal such as SIGTERM,
+  the game saves, says so if it can't, and ends by that signal.
