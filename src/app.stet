@@ -11,6 +11,7 @@ pub data Attempt {
   ride: Ride,
   game: Game,
   was_won: Bool = false,
+  filled_specials: Set<List<Size>> = Set(),
   // The game as it was just before each step, oldest first. They're frozen because term_ui copies
   // the state for every key and frame.
   history: List<Frozen<Snapshot>> = [],
@@ -32,6 +33,15 @@ pub spec fn Attempt.deserves_star(self) -> Bool {
   @game.turn == @game.puzzle.course.turns.size
     and @game.puzzle.course.served(@game.dividers) == @ride.puzzle.order
     and @game.puzzle.order == @ride.puzzle.order
+}
+
+// The ride is over, and the player's dividers have served this order, which is the present one and
+// isn't the house order.
+pub spec fn Attempt.has_filled_special(self, order: List<Size>) -> Bool {
+  @game.turn == @game.puzzle.course.turns.size
+    and @game.puzzle.course.served(@game.dividers) == order
+    and @game.puzzle.order == order
+    and order != @ride.puzzle.order
 }
 
 // If the dividers or the order have changed, the earlier game has been added to the history. If
@@ -70,6 +80,18 @@ pub type App {
       }
     }
   }
+  // No action takes back a filled special, or counts one for anything but filling it.
+  claim every method {
+    @attempts.size == old @attempts.size and every at, before in old @attempts {
+      every order: List<Size> {
+        if before.filled_specials.has(order) {
+          @attempts[at].filled_specials.has(order)
+        } else {
+          not @attempts[at].filled_specials.has(order) or @attempts[at].has_filled_special(order)
+        }
+      }
+    }
+  }
   // No action changes the dividers or the order without leaving a step to undo, or loses a step.
   claim every method except [undo] {
     @attempts.size == old @attempts.size
@@ -78,7 +100,9 @@ pub type App {
 
 // The seed chooses the new orders.
 pub fn App.new(seed: u64) -> App {
-  claim every attempt in result.attempts { not attempt.was_won }
+  claim every attempt in result.attempts {
+    not attempt.was_won and attempt.filled_specials.is_empty()
+  }
 
   attempts = rides.all().map(ride => Attempt { ride, game: Game.new(ride.puzzle) })
   App { attempts, rng: random.new(seed) }
@@ -91,13 +115,16 @@ pub fn App.game(self) -> read Game { @attempts[@current].game }
 // Goes this many rides along, wrapping around at either end.
 pub fn App.change_ride(edit self, by: Int) { @current = (@current + by).floor_mod(@attempts.size) }
 
+// Deals an order that hasn't been filled, if there's any besides the present one.
 pub fn App.take_new_order(edit self) {
   // It isn't the house order, so it can't earn the star.
   claim not @attempt().has_house_order()
   claim @game().puzzle.order != (old self).game().puzzle.order
 
   edit attempt = @attempts[@current]
-  layouts = specials.layouts_for(attempt.ride.name)
+  others = specials.for_ride(attempt.ride).filter(other => other.order != attempt.game.puzzle.order)
+  unfilled = others.filter(other => not attempt.filled_specials.has(other.order))
+  layouts = (if unfilled.is_empty() { others } else { unfilled }).map(special => special.layout)
   fresh = attempt.game.puzzle.with_new_order(attempt.ride.puzzle.order, layouts, edit @rng)
     else panic("every ride has at least two special orders")
   attempt.change_to(Game.new(fresh))
@@ -179,6 +206,12 @@ pub fn App.go_to(edit self, turn: Size) {
     @game().turn == turn and if @attempt().deserves_star() { @attempt().was_won }
   }
 
+  // Filling a special order always counts.
+  claim if turn <= (old self).game().last_turn() {
+    order = @game().puzzle.order
+    if @attempt().has_filled_special(order) { @attempt().filled_specials.has(order) }
+  }
+
   edit attempt = @attempts[@current]
   if turn > attempt.game.last_turn() {
     @notice = "This ride ends after turn {attempt.game.last_turn()}."
@@ -186,7 +219,12 @@ pub fn App.go_to(edit self, turn: Size) {
   }
 
   attempt.game.go_to(turn)
-  if attempt.game.is_won() and attempt.has_house_order() { attempt.was_won = true }
+  if not attempt.game.is_won() { return }
+  if attempt.has_house_order() {
+    attempt.was_won = true
+  } else {
+    attempt.filled_specials.add(attempt.game.puzzle.order)
+  }
 }
 
 pub fn App.take_turn(edit self) {

@@ -5,6 +5,7 @@ import ./app { App }
 import ./bitmap { Paint }
 import ./game { Game }
 import ./picture
+import ./specials
 
 pub const columns = 32
 
@@ -32,10 +33,12 @@ pub fn show(state: App) {
     ui.label("")
     ui.label("{state.current + 1}. {attempt.ride.name}", style: Style { bold: true })
     ui.column(height: :fixed(2), () => ui.text(advice))
-    ui.label("")
+    ui.label(
+      "Specials filled: {attempt.filled_specials.size} of {specials.for_ride(attempt.ride).size}"
+    )
     ui.styled_text(divider_rack(attempt.game))
     ui.label("")
-    ride_log(attempt.game)
+    ride_log(attempt.game, is_done: attempt.filled_specials.has(attempt.game.puzzle.order))
     ui.label("")
     ui.label(
       "{riding.amount_held()} in tank + {riding.amount_spilled()} spilled = {riding.starting_amount}"
@@ -65,7 +68,8 @@ fn divider_rack(playing: Game) -> List<Run> {
   ]
 }
 
-fn ride_log(playing: Game) {
+// `is_done` says that the order is a special that has been filled before.
+fn ride_log(playing: Game, is_done: Bool = false) {
   var header: List<Run> = [Run { text: "  turn".pad_end(heading_width), style: quiet }]
   for at, cup in playing.puzzle.course.cups {
     header.push(Run { text: "  " })
@@ -74,7 +78,8 @@ fn ride_log(playing: Game) {
 
   ui.styled_text(header + [Run { text: "  rest spill", style: quiet }])
   for turn in 0..=playing.last_turn() { ui.styled_text(log_row(playing, turn)) }
-  order = playing.puzzle.order.map(amount => number(amount, lemon))
+  var order = playing.puzzle.order.map(amount => number(amount, lemon))
+  if is_done { order.push(Run { text: "  done", style: good }) }
   ui.styled_text([Run { text: "  order".pad_end(heading_width), style: lemon }] + order)
 }
 

@@ -1,9 +1,19 @@
 import ./course { Course }
-import ./rides { Ride }
 
 fn each_ride() -> Ride {
   park = rides.all()
   park[each(0..park.size)]
+}
+
+pub fn layouts_for(ride_name: Str) -> List<List<Edge>> {
+  listed_for(ride_name).map(special => special.layout)
+}
+
+test "each special has the order that its layout serves, and no two have the same" {
+  ride = each_ride()
+  dealt = for_ride(ride)
+  expect dealt.all(special => ride.puzzle.course.served(special.layout) == special.order)
+  expect Set.of(dealt.map(special => special.order)).size == dealt.size
 }
 
 test "a ride's layouts are read from its own lines" {

@@ -1,6 +1,7 @@
 // A Session runs the view with no terminal.
 import random
 import ./grid { Edge }
+import ./specials
 
 // From where the cursor starts, these put a divider where the first ride needs it.
 const first_solution = "lllj "
@@ -343,6 +344,70 @@ test "the new orders are all those that take every divider, but for the house or
   expect Set.of(orders_dealt(5, 60)) == Set.of([[2, 0], [3, 0], [6, 0], [4, 8], [8, 2], [12, 4]])
 }
 
+fn order_row(screen: Str) -> Text {
+  row = screen.lines().first_where(line => line.contains("  order ")) else panic("there's no order")
+  (row.cut_text("  order ").1 else "").words().list().join(" ")
+}
+
+test "each ride shows how many specials it has, with nothing cut off" {
+  (ride, total) = each((0, 3), (1, 2), (2, 6), (3, 10), (4, 10), (5, 6), (6, 46), (7, 30), (8, 76))
+  expect screen_after("n".repeat(ride)).contains("Specials filled: 0 of {total}")
+  screen = screen_after("n".repeat(ride) + "ot t t " + ".".repeat(9))
+  expect screen.contains("Specials filled: ") and screen.contains("in tank +")
+  expect not screen.contains("…")
+}
+
+test "a special counts once, is marked as done, and outlasts undo" {
+  expect screen_after("not 3").contains("Specials filled: 0 of 2")
+  first = order_row(screen_after("no"))
+  second = if first == "4" { "8" } else { "4" }
+  for (keys, row) in [
+    ("", "{first} done"),
+    ("04", "{first} done"),
+    ("04o", second),
+    ("04oo", "{first} done"),
+    ("04oouuuu", "12"),
+    ("04oouuuuo", second),
+  ] {
+    screen = screen_after("not 4{keys}")
+    expect screen.contains("Specials filled: 1 of 2") and order_row(screen) == row
+    expect not screen.contains("★")
+  }
+
+  expect screen_after("not 404oouuuuu").contains("Nothing to undo.")
+}
+
+test "neither the house order nor a wrong ending counts as a special" {
+  screen = screen_after(each("{first_solution}4", "o4", "ot 4n"))
+  expect screen.contains("Specials filled: 0 of") and not screen.contains("done")
+}
+
+test "o deals each special once before any that's filled, and then goes on as before" {
+  set_time_limit(120s)
+  var state = state_after("n".repeat(each(0..9)))
+  total = specials.for_ride(state.attempt().ride).size
+  for count in 1..=total {
+    press(edit state, :char('o'))
+    for key in "t ".repeat(state.game().spare_dividers()).chars { press(edit state, :char(key)) }
+    state.go_to(state.game().last_turn())
+    expect state.attempt().filled_specials.size == count
+  }
+
+  var session = ui.Session.new((80, 24))
+  last = order_row(render(edit session, edit state))
+  session.send_keys("o")
+  screen = render(edit session, edit state)
+  expect screen.contains("Specials filled: {total} of {total}") and not screen.contains("★")
+  expect order_row(screen).ends_with(" done") and order_row(screen) != last
+}
+
+test "o leaves the only unfilled special for a filled one, and then comes back to it" {
+  keys = "ot 4ot 4o"
+  unfilled = order_row(screen_after(keys))
+  expect not unfilled.contains("done") and order_row(screen_after("{keys}o")).ends_with(" done")
+  expect order_row(screen_after("{keys}oo")) == unfilled
+}
+
 test "a star is kept through a new order, and on going back to the house order" {
   keys = each("o", "oO", "O", "ot 4O", "oO4", "c4", "0 ")
   expect screen_after("{first_solution}4{keys}").contains("[★] 2")
@@ -408,10 +473,11 @@ data Progress {
   turn: Int = 0,
   furthest_turn: Int = 0,
   has_star: Bool = false,
+  filled_specials: Set<List<Size>> = Set(),
 }
 
 fn Progress.restart(edit self, take dividers: Set<Edge>) {
-  self = Progress { dividers, has_star: @has_star }
+  self = Progress { dividers, has_star: @has_star, filled_specials: @filled_specials }
 }
 
 // Random keys would seldom win, so these lean toward following tips and riding to the end.
@@ -441,7 +507,12 @@ test "the keys play as a plain account of the rules does" (seed: u64) {
       'c' | 'o' => progress.restart(Set())
       'O' => if before.order != house_order { progress.restart(Set()) }
       'u' => if steps[current].pop() is some((earlier, earlier_game)) {
-        progress = Progress { ..earlier, has_star: progress.has_star }
+        progress = Progress {
+          ..earlier,
+          has_star: progress.has_star,
+          filled_specials: progress.filled_specials,
+        }
+
         expect state.game() == earlier_game and state.cursor == cursor
       } else {
         expect state.notice == "Nothing to undo." and state.game() == game_before
@@ -468,6 +539,14 @@ test "the keys play as a plain account of the rules does" (seed: u64) {
       if track.served(progress.dividers.keys()) == house_order { progress.has_star = true }
     }
 
+    if key is '.' | '0'..='9'
+        and progress.turn == track.turns.size
+        and before.order != house_order {
+      if track.served(progress.dividers.keys()) == before.order {
+        progress.filled_specials.add(before.order)
+      }
+    }
+
     finished = settled(state)
     expect finished.current == current
     expect finished.attempts.map(attempt => progress_of(attempt)) == park
@@ -491,6 +570,7 @@ fn progress_of(attempt: app.Attempt) -> Progress {
     turn: attempt.game.turn,
     furthest_turn: attempt.game.furthest_turn,
     has_star: attempt.was_won,
+    filled_specials: attempt.filled_specials,
   }
 }
 
