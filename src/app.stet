@@ -3,7 +3,9 @@ import random
 import ./game { Game, Snapshot }
 import ./grid { Edge, Side }
 import ./motion { Motion }
+import ./puzzle { Puzzle }
 import ./rides { Ride }
+import ./save { Save, SavedAttempt }
 import ./specials
 
 // A ride, and the player's work on it.
@@ -57,6 +59,42 @@ spec fn Attempt.remembers(self, earlier: Attempt) -> Bool {
   }
 }
 
+fn Attempt.to_saved(self) -> SavedAttempt {
+  SavedAttempt {
+    was_won: @was_won,
+    filled_specials: @filled_specials,
+    history: @history.map(step => step.value.position()),
+    present: @game.snapshot().position(),
+  }
+}
+
+// Returns none if it holds anything that this ride's rules forbid.
+fn Attempt.from_saved(saved: SavedAttempt, take ride: Ride) -> Attempt? {
+  dealt = specials.for_ride(ride)
+  if not saved.filled_specials.all(order => dealt.any(special => special.order == order)) {
+    return none
+  }
+
+  if not saved.has_possible_steps(ride.puzzle.order) { return none }
+
+  // Making a puzzle rides its layout, so each is made once, and only if it's needed.
+  needed = Set.of(saved.history.map(position => position.order) + [saved.present.order])
+  var puzzles: List<Frozen<Puzzle>> = [Frozen.of(ride.puzzle)]
+  for special in dealt {
+    if needed.has(special.order) {
+      puzzles.push(Frozen.of(Puzzle.new(ride.puzzle.course, special.layout)))
+    }
+  }
+
+  var history = List<Frozen<Snapshot>>()
+  for position in saved.history {
+    history.push(Frozen.of(try Snapshot.from_position(position, puzzles)))
+  }
+
+  game = (try Snapshot.from_position(saved.present, puzzles)).restored()
+  Attempt { ride, game, was_won: saved.was_won, filled_specials: saved.filled_specials, history }
+}
+
 pub type App {
   pub readonly attempts: List<Attempt>,
   pub readonly current: Size = 0,
@@ -106,6 +144,28 @@ pub fn App.new(seed: u64) -> App {
 
   attempts = rides.all().map(ride => Attempt { ride, game: Game.new(ride.puzzle) })
   App { attempts, rng: random.new(seed) }
+}
+
+// This leaves out a turn that's being watched, so finish that first.
+pub fn App.to_save(self) -> Save {
+  Save {
+    current: @current,
+    cursor: @cursor,
+    attempts: @attempts.map(attempt => attempt.to_saved()),
+  }
+}
+
+// Returns none if the save holds anything that the rules forbid.
+pub fn App.from_save(saved: Save, seed: u64) -> App? {
+  park = rides.all()
+  if saved.attempts.size != park.size or saved.current >= park.size { return none }
+  if not saved.cursor.is_inside() { return none }
+  var attempts = List<Attempt>()
+  for at, ride in park {
+    attempts.push(try Attempt.from_saved(saved.attempts[at], ride))
+  }
+
+  App { attempts, current: saved.current, cursor: saved.cursor, rng: random.new(seed) }
 }
 
 pub fn App.attempt(self) -> read Attempt { @attempts[@current] }

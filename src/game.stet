@@ -3,6 +3,7 @@ import ./course { units_outside_cups }
 import ./flow { square_capacity }
 import ./grid { Edge, Turn }
 import ./puzzle { Puzzle }
+import ./save { Position }
 import ./tank { Tank }
 
 pub table Refusal | message: Str {
@@ -32,7 +33,7 @@ pub fn Game.new(take puzzle: Puzzle) -> Game {
 }
 
 // A game without its stops, which take far more memory than the rest and can be ridden again.
-pub type Snapshot { puzzle: Puzzle, dividers: List<Edge>, turn: Size, furthest_turn: Size }
+pub type Snapshot { puzzle: Frozen<Puzzle>, dividers: List<Edge>, turn: Size, furthest_turn: Size }
   claim @turn <= @furthest_turn <= @puzzle.course.turns.size
   claim @dividers.size <= @puzzle.solution.size
   claim every edge in @dividers { @puzzle.course.is_slot(edge) }
@@ -41,17 +42,39 @@ pub type Snapshot { puzzle: Puzzle, dividers: List<Edge>, turn: Size, furthest_t
 pub fn Game.snapshot(self) -> Snapshot {
   claim if result.restored() returns again { identical(again, self) }
 
-  Snapshot { puzzle: @puzzle, dividers: @dividers, turn: @turn, furthest_turn: @furthest_turn }
+  Snapshot {
+    puzzle: Frozen.of(@puzzle),
+    dividers: @dividers,
+    turn: @turn,
+    furthest_turn: @furthest_turn,
+  }
 }
 
 pub fn Snapshot.restored(self) -> Game {
   Game {
-    puzzle: @puzzle,
+    puzzle: @puzzle.value,
     dividers: @dividers,
     stops: @puzzle.course.ride(@dividers),
     turn: @turn,
     furthest_turn: @furthest_turn,
   }
+}
+
+pub fn Snapshot.position(self) -> Position {
+  Position { order: @puzzle.order, dividers: @dividers, turn: @turn, furthest_turn: @furthest_turn }
+}
+
+// Returns none if none of these puzzles has the position's order, or if its rules forbid the rest.
+pub fn Snapshot.from_position(position: Position, puzzles: [Frozen<Puzzle>]) -> Snapshot? {
+  Position { order, dividers, turn, furthest_turn } = position
+  puzzle = try puzzles.first_where(puzzle => puzzle.order == order)
+  if not turn <= furthest_turn <= puzzle.course.turns.size { return none }
+  if dividers.size > puzzle.allowance() { return none }
+  for at, edge in dividers {
+    if not puzzle.course.is_slot(edge) or dividers[..at].has(edge) { return none }
+  }
+
+  Snapshot { puzzle, dividers, turn, furthest_turn }
 }
 
 pub fn Game.last_turn(self) -> Size { @puzzle.course.turns.size }

@@ -1,6 +1,7 @@
 // A Session runs the view with no terminal.
 import random
 import ./grid { Edge }
+import ./save
 import ./specials
 
 // From where the cursor starts, these put a divider where the first ride needs it.
@@ -256,7 +257,7 @@ test "following the tips wins" {
 const ride_tip = "Tip: your dividers are right. Ride to the end."
 const pick_up_tip = "Tip: pick up the divider at the cursor."
 
-fn state_after(keys: Str) -> App {
+pub fn state_after(keys: Str) -> App {
   var state = App.new(1)
   for key in keys.chars { press(edit state, :char(key)) }
   state
@@ -486,12 +487,16 @@ const key_runs: List<Str> = [
   "p", "u", "u", "uu",
 ]
 
+fn random_keys(edit rng: random.Rng) -> Text {
+  List.filled_by(40, _ => key_runs[rng.below(key_runs.size)]).join("")
+}
+
 test "the keys play as a plain account of the rules does" (seed: u64) {
   var rng = random.new(seed), state = App.new(seed)
   var park = List.filled(9, Progress {}), current = rng.below(9)
   var steps = List.filled(9, List<(Progress, Game)>())
   state.change_ride(current)
-  for key in List.filled_by(40, _ => key_runs[rng.below(key_runs.size)]).join("").chars {
+  for key in random_keys(edit rng).chars {
     (before, cursor) = (state.game().puzzle, state.cursor)
     (track, house_order) = (before.course, state.attempt().ride.puzzle.order)
     game_before = copy settled(state).game()
@@ -571,6 +576,23 @@ fn progress_of(attempt: app.Attempt) -> Progress {
     furthest_turn: attempt.game.furthest_turn,
     has_star: attempt.was_won,
     filled_specials: attempt.filled_specials,
+  }
+}
+
+test "quitting and starting again, at any point, changes nothing" (seed: u64) {
+  var rng = random.new(seed), straight = App.new(seed)
+  straight.change_ride(rng.below(9))
+  for key in random_keys(edit rng).chars {
+    saved = save.decode(settled(straight).to_save().encode()) else panic("it can't be read")
+    var again = App.from_save(saved, seed) else panic("it was refused")
+    expect again.attempts == settled(straight).attempts
+    press(edit straight, :char(key))
+
+    // A new order is random, so it needn't be the same one.
+    if key == 'o' { continue }
+    press(edit again, :char(key))
+    expect again.attempts == straight.attempts and again.current == straight.current
+    expect again.cursor == straight.cursor and again.notice == straight.notice
   }
 }
 

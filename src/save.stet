@@ -1,0 +1,61 @@
+// What's kept from one sitting to the next, and its bytes. `App.from_save` checks it against the
+// rides.
+import bytes { Bytes }
+import crc
+import ./grid { Edge }
+
+// The attempts are in the order of `rides.all`.
+pub data Save { current: Size, cursor: Edge, attempts: List<SavedAttempt> }
+pub Save is Bytes { is_saved = true }
+
+pub data SavedAttempt {
+  was_won: Bool,
+  filled_specials: Set<List<Size>>,
+  // The position just before each step, oldest first.
+  history: List<Position>,
+  present: Position,
+}
+
+// All that's needed to build a ride's game again.
+pub data Position { order: List<Size>, dividers: List<Edge>, turn: Size, furthest_turn: Size }
+
+// Returns whether these positions start as a ride does, and each is one step from the last.
+pub fn SavedAttempt.has_possible_steps(self, house_order: [Size]) -> Bool {
+  first = @history.first() else @present
+  if first.order != house_order or not first.dividers.is_empty() { return false }
+  for at, position in @history {
+    if not position.can_step_to(@history.get(at + 1) else @present) { return false }
+  }
+
+  true
+}
+
+fn Position.can_step_to(self, next: Position) -> Bool {
+  if next.dividers.is_empty() { return next.order != @order or not @dividers.is_empty() }
+  is_placing = next.dividers[..next.dividers.size - 1] == @dividers
+  is_picking_up = @dividers.any(edge => next.dividers == @dividers.filter(other => other != edge))
+  next.order == @order and (is_placing or is_picking_up)
+}
+
+// A file has this line, its own size, the body's CRC-32, and then the body.
+const title: Str = "Lemonade Through the Corkscrew save\n"
+pub const header_size = title.size + 8 + 4
+
+pub fn Save.encode(self) -> List<u8> {
+  body = bytes.encode(self)
+  size = u64(header_size + body.size)
+  concat([title, size.be_bytes(), crc.crc32(0, body).be_bytes(), body])
+}
+
+// Returns whether a file that starts with these bytes could be a whole save. That's known without
+// reading the rest, which may be huge.
+pub fn fits_header(start: [u8], file_size: Size) -> Bool {
+  start.starts_with(title) and start.be64(title.size) == u64(file_size)
+}
+
+pub fn decode(contents: [u8]) -> Save? {
+  if not fits_header(contents, contents.size) { return none }
+  body = try contents.slice(header_size, contents.size)
+  if contents.be32(header_size - 4) != crc.crc32(0, body) { return none }
+  bytes.try_decode<Save>(body)
+}
