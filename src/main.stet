@@ -3,14 +3,22 @@
 import cli
 import io
 import screen_io { ScreenIo }
+import settings
 import terminal
 import extra/term_ui as ui
 import ./app { App }
+import ./save_file
 import ./view
 
 // A puzzle: place dividers in a tank of lemonade, so that it ends a roller coaster ride with the
-// right amount in each cup. Press ? in the game for the rules and keys.
-data Options is cli.Cli {}
+// right amount in each cup. Press ? in the game for the rules and keys. Your progress is
+// saved in ~/.local/share/lemonade/save.
+data Options {
+  save: cli.File?,  // keep your progress in this file instead
+  no_save: Bool,    // play a fresh game, and read and write nothing
+} where save is none or not no_save, "--save and --no-save can't be given together"
+
+Options is cli.Cli { save as "--save FILE" }
 
 // How long the program has to finish after a signal such as SIGTERM.
 const time_to_stop = 5s
@@ -33,9 +41,8 @@ fn run_on_screen(edit app: App) -> ui.Ending {
   ending
 }
 
-fn main() -> u8 {
-  _ = cli.read<Options>("lemonade") catch e { return cli.report(e) }
-  var app = App.new(Random.bytes(8).load_le64(0))
+// Returns the exit code.
+fn play(edit app: App) -> u8 {
   ending = run_on_screen(edit app) catch e {
     return io.report(1, "lemonade: can't use the terminal: {e}")
   }
@@ -44,4 +51,35 @@ fn main() -> u8 {
     :quit => 0
     :interrupted => 130  // as a shell reports Ctrl-C
   }
+}
+
+fn play_saved(path: Path, folder: Path, seed: u64) -> u8 {
+  var (file, app) = save_file.open(path, folder, seed) catch e {
+    return io.report(1, "lemonade: can't open {path}: {e}")
+  }
+
+  exit_code = play(edit app)
+  app.finish_motion()
+  file.write(app.to_save().encode()) catch e {
+    return io.report(1, "lemonade: your progress was not saved in {path}: {e}")
+  }
+
+  exit_code
+}
+
+pub fn main() -> u8 {
+  options = cli.read<Options>("lemonade") catch e { return cli.report(e) }
+  seed = Random.bytes(8).load_le64(0)
+  if options.no_save {
+    var app = App.new(seed)
+    return play(edit app)
+  }
+
+  if options.save is some(file) {
+    return play_saved(file.path(), "{file.setting().parent_folder()}", seed)
+  }
+
+  folder = settings.path("HOME/.local/share/lemonade")
+    else return io.report(1, "lemonade: HOME isn't set, so give --save FILE or --no-save")
+  play_saved("{folder}/save", folder, seed)
 }

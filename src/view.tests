@@ -345,7 +345,7 @@ test "the new orders are all those that take every divider, but for the house or
   expect Set.of(orders_dealt(5, 60)) == Set.of([[2, 0], [3, 0], [6, 0], [4, 8], [8, 2], [12, 4]])
 }
 
-fn order_row(screen: Str) -> Text {
+pub fn order_row(screen: Str) -> Text {
   row = screen.lines().first_where(line => line.contains("  order ")) else panic("there's no order")
   (row.cut_text("  order ").1 else "").words().list().join(" ")
 }

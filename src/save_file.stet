@@ -1,0 +1,84 @@
+// The file that keeps the player's progress, and the lock that keeps a second game away from it.
+import cores
+import file_changes
+import file_details
+import io
+import ./app { App }
+import ./save
+
+pub table Refusal | message: LogLine {
+  damaged         | "it's damaged"
+  in_use          | "it's in use by another game"
+}
+
+pub Refusal is Shown {
+  fn text(self) -> LogLine { @message }
+}
+
+pub type SaveFile {
+  pub readonly path: Path,
+  folder: Path,
+  lock: io.Lock? = none,
+  // What this game last found in the file or wrote to it.
+  known: List<u8>? = none,
+  // The contents of a write that has failed since then, which the file may hold all the same.
+  unconfirmed: List<u8>? = none,
+}
+
+// Returns the file, which stays in use until it's dropped, and the park that it holds. The seed
+// chooses the new orders.
+pub fn open(path: Path, folder: Path, seed: u64) -> (SaveFile, App) {
+  if path.display().ends_with("/") { fail io.error(path, :is_folder) }
+  if io.stat(path) is some(stat) and stat.kind is not :file {
+    fail io.error(path, if stat.kind is :folder { :is_folder } else { :not_file })
+  }
+
+  var file = SaveFile { path, folder }
+  file.reserve()
+  contents = read_contents(path) else return (file, App.new(seed))
+  saved = save.decode(contents) else fail Refusal.damaged
+  park = App.from_save(saved, seed) else fail Refusal.damaged
+  file.known = contents
+  (file, park)
+}
+
+// Returns none if the file is missing.
+fn read_contents(path: Path) -> List<u8>? {
+  opened = io.open(path) catch io.Error { reason: :missing, .. } { return none }
+  header = opened.read_exact(0, save.header_size) else fail Refusal.damaged
+  if not save.fits_header(header, opened.size()) { fail Refusal.damaged }
+  opened.read_all()
+}
+
+// Makes the folder and takes the lock, if either is missing.
+fn SaveFile.reserve(edit self) {
+  if not io.exists(@folder) { io.make_folders(@folder) }
+
+  // The lock has a file of its own, since each write replaces the save. It's beside the real file,
+  // so that a game that's started through a link finds it too.
+  lock_path: Path = "{file_details.resolve_link(@path)}.lock"
+  if @lock is not none and io.exists(lock_path) { return }
+
+  // A folder that's read-only or full can't be given a lock, and the game goes on without one.
+  // `write` still won't replace what another game has saved.
+  @lock = io.lock(lock_path, wait: 0s) catch e {
+    if e.reason is :busy { fail Refusal.in_use }
+    return
+  }
+}
+
+// Replaces the file in one step, unless it has these contents already. The slow calls are made on
+// other threads, so that keys don't wait for the disk.
+pub fn SaveFile.write(edit self, contents: [u8]) {
+  path = @path
+  found = cores.without_blocking(() => file_changes.snapshot(path))
+  if found.bytes is some(held) {
+    if @known != held and @unconfirmed != held { fail io.error(path, :changed) }
+    if held == contents and @unconfirmed is none { return }
+  }
+
+  if found.bytes is none or @lock is none { @reserve() }
+  (@known, @unconfirmed) = (found.bytes, contents)
+  cores.without_blocking(() => found.replace_if_unchanged(path, contents))
+  (@known, @unconfirmed) = (contents, none)
+}
