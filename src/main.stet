@@ -4,9 +4,12 @@ import cli
 import io
 import screen_io { ScreenIo }
 import settings
+import sockets
+import tasks
 import terminal
 import extra/term_ui as ui
 import ./app { App }
+import ./autosave
 import ./save_file
 import ./view
 
@@ -29,7 +32,7 @@ fn run_on_screen(edit app: App) -> ui.Ending {
     has_color = ScreenIo.palette() is not :plain | :no_color
     ui.run(
       edit app,
-      ui.Options { uses_mouse: false },
+      ui.Options { uses_mouse: false, redraw_on: autosave.health_changed },
       (edit draft, edit provider) => with ui.View = edit provider {
         view.show(edit draft, has_color)
       },
@@ -58,13 +61,19 @@ fn play_saved(path: Path, folder: Path, seed: u64) -> u8 {
     return io.report(1, "lemonade: can't open {path}: {e}")
   }
 
-  exit_code = play(edit app)
-  app.finish_motion()
-  file.write(app.to_save().encode()) catch e {
-    return io.report(1, "lemonade: your progress was not saved in {path}: {e}")
-  }
+  // Once the terminal has been put back, a second Ctrl-C would otherwise stop the last save.
+  sockets.ignore_signals([:int], () => {
+    exit_code = tasks.cancel_when_with(
+      edit file,
+      () => play(edit app),
+      (edit held) => autosave.run(edit held),
+    )
+    autosave.save_now(edit file, app) catch e {
+      return io.report(1, "lemonade: your progress was not saved in {path}: {e}")
+    }
 
-  exit_code
+    exit_code
+  })
 }
 
 pub fn main() -> u8 {

@@ -2,6 +2,7 @@
 import extra/term_ui as ui
 import extra/tui { Run, Style }
 import ./app { App }
+import ./autosave { Autosave }
 import ./bitmap { Paint }
 import ./game { Game }
 import ./picture
@@ -30,7 +31,7 @@ pub fn show(state: App) {
   ui.column(width: :fixed(columns), () => {
     ui.label("Lemonade Through the Corkscrew", style: lemon)
     ui.styled_text(progress(state))
-    ui.label("")
+    save_warning()
     ui.label("{state.current + 1}. {attempt.ride.name}", style: Style { bold: true })
     ui.column(height: :fixed(2), () => ui.text(advice))
     ui.label(
@@ -44,6 +45,11 @@ pub fn show(state: App) {
       "{riding.amount_held()} in tank + {riding.amount_spilled()} spilled = {riding.starting_amount}"
     )
   })
+}
+
+// Takes one row, which is blank while all is well.
+pub fn save_warning() {
+  ui.label(if Autosave.is_failing() { "Not saved" } else { "" }, style: bad)
 }
 
 fn progress(state: App) -> List<Run> {

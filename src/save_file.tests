@@ -1,6 +1,8 @@
 // These tests run the real main on a simulated machine, with its own disk and terminals.
 import extra/tui
-import server/scenarios { HostProcess, main_host, read_file_bytes, start_command, wait, write_file }
+import server/scenarios {
+  HostProcess, main_host, read_file_bytes, set_disk_fault, start_command, wait, write_file,
+}
 import ./main as program
 import ./view
 
@@ -176,5 +178,163 @@ test "what something else has put in the file isn't replaced" with scenarios {
     write_file(file, "hello")
     _ = press(game, "lllj 4")
     expect quit(game) == 1 and scenarios.read_file(file) == "hello"
+  })
+}
+
+test "a killed game keeps its play, and doesn't leave the file in use" with scenarios {
+  on_machine(() => {
+    game = start()
+    _ = press(game, "nnlj 2")
+    wait(900ms)
+    game.signal(:kill)
+    _ = game.wait_for_exit(1s)
+    again = start()
+    expect screen(again).contains("3. Half and Half")
+    expect screen(again).contains("▸ 2 ↻      0   0   0    24")
+    expect press(again, "t").contains("Tip: your dividers are right. Ride to the end.")
+  })
+}
+
+test "a game that's killed during a turn has taken that turn" with scenarios {
+  on_machine(() => {
+    game = start()
+    _ = press(game, "lllj 3\r")
+    wait(350ms)
+    expect screen(game).contains("Turning clockwise")
+    game.signal(:kill)
+    _ = game.wait_for_exit(1s)
+    expect sitting("").contains("[★]")
+  })
+}
+
+test "a closed terminal or a request to stop loses nothing" with scenarios {
+  on_machine(() => {
+    game = start()
+    _ = press(game, "l")
+    left = press(game, "llj 4")
+    game.signal(each(:hup, :term, :int))
+    expect game.wait_for_exit(10s) is not none and sitting("") == left
+  })
+}
+
+test "a second Ctrl-C doesn't stop the last save" with scenarios {
+  on_machine(() => {
+    game = start()
+    set_disk_fault(:slow(500ms))
+    game.type_text("lllj 4\x03")
+    wait(100ms)
+    game.signal(:int)
+    expect game.wait_for_exit(10s) == 130
+    set_disk_fault(:ok)
+    expect sitting("").contains("[★]")
+  })
+}
+
+test "while keys keep coming, the save is never a second behind" with scenarios {
+  on_machine(() => {
+    game = start()
+    for steps in 1..=60 {
+      _ = press(game, " ")
+      if steps < 15 { continue }
+      saved = save.decode(read_file_bytes(file) else []) else panic("the save isn't whole")
+      expect saved.attempts[0].history.size > steps - 15
+    }
+  })
+}
+
+test "if saving fails, play goes on, and quitting tries once more" with scenarios {
+  on_machine(() => {
+    game = start()
+    _ = press(game, "lllj 4")
+    wait(2s)
+    set_disk_fault(each(:full, :error), checks_next_run: false)
+    _ = press(game, "nt 4")
+    wait(1s)
+    expect screen(game).contains("★ [★]") and screen(game).contains("Not saved")
+
+    is_mended = each(false, true)
+    if is_mended { set_disk_fault(:ok) }
+    expect quit(game) == if is_mended { 0 } else { 1 }
+    expect game.terminal_output().contains("was not saved in {file}") != is_mended
+    set_disk_fault(:ok)
+    expect sitting("").contains(if is_mended { "★ [★]" } else { "[★] 2" })
+  })
+}
+
+test "the warning goes once a change has been saved, whichever sync had failed" with scenarios {
+  on_machine(() => {
+    _ = sitting("")
+    game = start()
+    set_disk_fault(:error_after(each(0, 1)), checks_next_run: false)
+    _ = press(game, "lllj 4")
+    wait(1s)
+    expect screen(game).contains("Not saved")
+    game.resize(60, 24)
+    expect press(game, "").contains("Make the terminal") and screen(game).contains("Not saved")
+    game.resize(80, 24)
+
+    set_disk_fault(:ok)
+    wait(1s)
+    _ = press(game, "n")
+    wait(1s)
+    expect not screen(game).contains("Not saved") and quit(game) == 0
+    expect sitting("").contains("★ [2]")
+  })
+}
+
+test "a full disk is no failure if there's nothing new to save" with scenarios {
+  on_machine(() => {
+    _ = sitting("lllj 4")
+    set_disk_fault(:full, optional: true)
+    expect not sitting("?x").contains("Not saved")
+  })
+}
+
+test "a game that starts in a read-only folder never replaces a later game's stars" with scenarios {
+  on_machine(() => {
+    _ = sitting("")
+    scenarios.remove_file("{file}.lock")
+    main_host().run_function(() => file_details.chmod("games/mine", 0o555))
+    first = start()
+    _ = press(first, "n")
+    wait(1s)
+    expect screen(first).contains("Not saved")
+
+    main_host().run_function(() => file_details.chmod("games/mine", 0o755))
+    has_rival = each(false, true)
+    if has_rival { _ = sitting("lllj 4") }
+    expect quit(first) == if has_rival { 1 } else { 0 }
+    expect sitting("").contains(if has_rival { "[★] 2" } else { "1 [2]" })
+  })
+}
+
+test "a folder that's removed during play is made again, and is still in use" with scenarios {
+  on_machine(() => {
+    game = start()
+    main_host().run_function(() => io.remove_tree("games"))
+    left = press(game, "lllj 4")
+    wait(1s)
+    expect_refused("in use")
+    expect quit(game) == 0 and sitting("") == left
+  })
+}
+
+test "whatever fails while saving, the save opens, and keeps the star that it had" with scenarios {
+  on_machine(() => {
+    _ = sitting("lllj 4")
+    exit_code = simulate(() => {
+      game = start_command("--save {file}", has_terminal: true)
+      for keys in ["n", "t 4", "q"] {
+        wait(300ms)
+        if game.exit_code() is none { game.type_text(keys) }
+      }
+
+      game.wait_for_exit(120s)
+    })
+
+    expect exit_code is not none
+    again = sitting("")
+    expect ["[★] 2", "★ [2]", "★ [★]"].any(stars => again.contains(stars))
+    if exit_code == 0 { expect again.contains("★ [★]") }
   })
 }

@@ -2,6 +2,7 @@
 import extra/term_ui as ui
 import extra/tui { Frame, Key, Run, Style }
 import ./app { App }
+import ./autosave { Autosave }
 import ./game { Game }
 import ./motion
 import ./panel
@@ -39,6 +40,7 @@ pub fn show(edit state: App, has_color: Bool) {
   ui.with_size((columns, rows) => {
     if columns < min_columns or rows < min_rows {
       ui.text("Make the terminal at least {min_columns} by {min_rows}, or press q to quit.")
+      panel.save_warning()
       on_key(key => if key is :char('q') { ui.quit() })
     } else {
       ui.row(() => {
@@ -56,6 +58,7 @@ pub fn show(edit state: App, has_color: Bool) {
           ui.quit()
         } else {
           press(edit state, key)
+          Autosave.offer(state)
         }
       })
     }
@@ -175,5 +178,8 @@ fn complaints(playing: Game) -> Text {
 fn rules_page() {
   ui.text(rules)
   ui.label("")
-  ui.label("Press a key to go back.", style: panel.quiet)
+  ui.styled_text([
+    Run { text: "Your progress is saved, except with --no-save. " },
+    Run { text: "Press a key to go back.", style: panel.quiet },
+  ])
 }

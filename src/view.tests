@@ -456,6 +456,21 @@ test "after an undo, the tips are for the order that came back" {
 
 test "the rules list u" { expect screen_after("?").contains("u              undo") }
 
+test "the rules say that progress is saved, and leave the warning that it wasn't in sight" {
+  Autosave.set_failing(true)
+  screen = screen_after("?")
+  expect screen.contains("progress is saved") and screen.contains("Not saved")
+}
+
+test "the warning that saving failed takes a blank row, on every ride" {
+  keys = "n".repeat(each(0..9)) + "ot t t 4"
+  before = screen_after(keys)
+  Autosave.set_failing(true)
+  after = screen_after(keys)
+  expect after.contains("Not saved") and not before.contains("Not saved")
+  expect after.replace("Not saved", "").words().list() == before.words().list()
+}
+
 const all_keys = "hjklr ctu.,npoO?0123456789"
 
 test "no keys lose the cursor or overflow the screen" (choices: List<u8>) {
