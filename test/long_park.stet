@@ -1,0 +1,71 @@
+// Plays the built program on a save that has 10,000 undo steps, and kills it as it plays.
+import exec
+import io
+import tasks
+import /src/app { App }
+import /src/save
+import ./sitting { Sitting }
+
+const steps = 10_000
+
+// It's on the last ride, and each of its steps placed or picked up the divider at the cursor.
+fn long_park() -> App {
+  var park = App.new(1)
+  park.change_ride(-1)
+  park.give_tip()
+  for _ in 0..steps { park.toggle_divider() }
+  park
+}
+
+fn saved_steps() -> Size {
+  saved = save.decode(io.read("park")) else panic("the save isn't whole")
+  saved.attempts[8].history.size
+}
+
+// Takes two steps, and waits to see each.
+fn place_and_pick_up(edit game: Sitting) {
+  for spare in [2, 3] {
+    game.press(" ")
+    game.wait_for("Dividers left: {spare}")
+  }
+}
+
+fn start() -> Sitting {
+  var game = sitting.start()
+  game.wait_for("Dividers left: 3")
+  game
+}
+
+fn kill(game: Sitting) {
+  if not exec.stop(game.child, :kill, 5s) is :killed(_) { panic("it wasn't killed") }
+}
+
+fn main() {
+  io.save("park", long_park().to_save().encode())
+  var game = start()
+  began = Clock.monotonic()
+  for _ in 0..100 { place_and_pick_up(edit game) }
+
+  // A key takes about 3 ms, so this leaves room for a busy machine.
+  each_key = (Clock.monotonic() - began) / 200
+  if each_key > 50ms { panic("a key took {each_key}") }
+
+  var second = sitting.start()
+  second.wait_for("in use")
+  if not exec.wait_for_end(second.child) is :exited(1) { panic("a second game wasn't refused") }
+
+  _ = tasks.sleep(2s)
+  kill(game)
+  if saved_steps() != steps + 200 { panic("the save has {saved_steps()} steps") }
+
+  // The key starts a save, and the kills land at different moments in it.
+  for delay in 0..10 {
+    before = saved_steps()
+    game = sitting.start()
+    game.wait_for("Double Corkscrew")
+    game.press(" ")
+    _ = tasks.sleep(2ms * delay)
+    kill(game)
+    if not before <= saved_steps() <= before + 1 { panic("steps were lost") }
+  }
+}
