@@ -59,7 +59,21 @@ spec fn Attempt.remembers(self, earlier: Attempt) -> Bool {
   }
 }
 
+// The two have the same star, filled specials, game and undo steps.
+spec fn Attempt.is_kept_in(self, saved: SavedAttempt) -> Bool {
+  @was_won == saved.was_won
+    and @filled_specials == saved.filled_specials
+    and @game.puzzle.order == saved.present.order
+    and @game.dividers == saved.present.dividers
+    and @game.turn == saved.present.turn
+    and @game.furthest_turn == saved.present.furthest_turn
+    and @history.size == saved.history.size
+    and every at, step in @history { step.value.is_at(saved.history[at]) }
+}
+
 fn Attempt.to_saved(self) -> SavedAttempt {
+  claim @is_kept_in(result)
+
   SavedAttempt {
     was_won: @was_won,
     filled_specials: @filled_specials,
@@ -70,6 +84,8 @@ fn Attempt.to_saved(self) -> SavedAttempt {
 
 // Returns none if it holds anything that this ride's rules forbid.
 fn Attempt.from_saved(saved: SavedAttempt, take ride: Ride) -> Attempt? {
+  claim if result is some(opened) { opened.is_kept_in(saved) }
+
   dealt = specials.for_ride(ride)
   if not saved.filled_specials.all(order => dealt.any(special => special.order == order)) {
     return none
@@ -146,8 +162,17 @@ pub fn App.new(seed: u64) -> App {
   App { attempts, rng: random.new(seed) }
 }
 
+spec fn App.is_kept_in(self, saved: Save) -> Bool {
+  @current == saved.current
+    and @cursor == saved.cursor
+    and @attempts.size == saved.attempts.size
+    and every at, attempt in @attempts { attempt.is_kept_in(saved.attempts[at]) }
+}
+
 // This leaves out a turn that's being watched, so finish that first.
 pub fn App.to_save(self) -> Save {
+  claim @is_kept_in(result)
+
   Save {
     current: @current,
     cursor: @cursor,
@@ -157,6 +182,8 @@ pub fn App.to_save(self) -> Save {
 
 // Returns none if the save holds anything that the rules forbid.
 pub fn App.from_save(saved: Save, seed: u64) -> App? {
+  claim if result is some(opened) { opened.is_kept_in(saved) }
+
   park = rides.all()
   if saved.attempts.size != park.size or saved.current >= park.size { return none }
   if not saved.cursor.is_inside() { return none }

@@ -60,12 +60,21 @@ pub fn Snapshot.restored(self) -> Game {
   }
 }
 
+pub spec fn Snapshot.is_at(self, position: Position) -> Bool {
+  @puzzle.order == position.order
+    and @dividers == position.dividers
+    and @turn == position.turn
+    and @furthest_turn == position.furthest_turn
+}
+
 pub fn Snapshot.position(self) -> Position {
   Position { order: @puzzle.order, dividers: @dividers, turn: @turn, furthest_turn: @furthest_turn }
 }
 
 // Returns none if none of these puzzles has the position's order, or if its rules forbid the rest.
 pub fn Snapshot.from_position(position: Position, puzzles: [Frozen<Puzzle>]) -> Snapshot? {
+  claim if result is some(found) { found.is_at(position) }
+
   Position { order, dividers, turn, furthest_turn } = position
   puzzle = try puzzles.first_where(puzzle => puzzle.order == order)
   if not turn <= furthest_turn <= puzzle.course.turns.size { return none }

@@ -23,6 +23,9 @@ data Options {
 
 Options is cli.Cli { save as "--save FILE" }
 
+// A file that's refused is never written.
+claim before save_file.SaveFile.write(_, _) { save_file.open returned _ }
+
 // How long the program has to finish after a signal such as SIGTERM.
 const time_to_stop = 5s
 

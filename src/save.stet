@@ -42,6 +42,8 @@ const title: Str = "Lemonade Through the Corkscrew save\n"
 pub const header_size = title.size + 8 + 4
 
 pub fn Save.encode(self) -> List<u8> {
+  claim decode(result) == self
+
   body = bytes.encode(self)
   size = u64(header_size + body.size)
   concat([title, size.be_bytes(), crc.crc32(0, body).be_bytes(), body])

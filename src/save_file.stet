@@ -28,6 +28,8 @@ pub type SaveFile {
 // Returns the file, which stays in use until it's dropped, and the park that it holds. The seed
 // chooses the new orders.
 pub fn open(path: Path, folder: Path, seed: u64) -> (SaveFile, App) {
+  claim never uses files except [files.read, io.make_folders, io.lock]
+
   if path.display().ends_with("/") { fail io.error(path, :is_folder) }
   if io.stat(path) is some(stat) and stat.kind is not :file {
     fail io.error(path, if stat.kind is :folder { :is_folder } else { :not_file })
