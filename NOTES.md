@@ -58,7 +58,8 @@ None.
 - The game doesn't start if its file can't be read, its folder can't be made, it's damaged or it's in use.
   It says why in one line that names the file. Nor does it start with no HOME and neither option.
 - A save is damaged if it's empty, cut short, altered or not a save, or if it holds what the rules forbid,
-  even in an undo step.
+  even in an undo step. That includes steps that no keys could have left. Its stars and filled specials are
+  taken at its word, since undo can remove every trace of how they were earned.
 - If saving fails, I can play on, even in a folder that was read-only from the start. "Not saved" shows
   until a save works, which is tried again at each change and on quitting.
 - If something else puts other contents in the file while I play, they're left alone, and saving fails. If

@@ -37,6 +37,27 @@ To win the first ride, press Right three times, Down, Space, and then Enter four
 - The log beside the tank shows, for each turn, what was in each cup, what was in the rest of the
   tank, and what escaped. Rewind to a turn to see which gap it left by.
 
+A ride's house order earns its star. Its other orders are specials, and the panel counts those that
+you've filled. `o` deals one that you haven't, if there's any besides the present order. One that you
+have filled has "done" beside it.
+
+## Your progress
+
+The game saves by itself in `~/.local/share/lemonade/save`, and opens where you left it, undo steps and
+all. **To start over,** quit and delete that file.
+
+| Option | What it does |
+|-|-|
+| `--save FILE` | Use this file instead, so that each player can have their own. Missing folders are made |
+| `--no-save` | Play a fresh game, and read and write nothing |
+
+The game won't start if the file can't be read, is damaged, or is in use by another game, or if its folder
+can't be made. It says why, leaves the file as it is and exits with 1. An empty file beside the save, whose
+name ends in `.lock`, is how games tell that it's in use. It's harmless once they've ended.
+
+If saving fails, the panel shows "Not saved", and you can play on. It's tried again at each change and when
+you quit. If that last try fails, the game says so and exits with 1.
+
 ## What's proved
 
 These hold for any walls, dividers and turns, on every call that returns.
@@ -71,12 +92,23 @@ These hold for any walls, dividers and turns, on every call that returns.
   Placing or removing one takes the ride back to the station.
 - Each entry of the log has its own turn's direction and amounts. Its cups, its rest and the leaks so far
   add up to the starting amount. Printing it as a row is only tested.
-- Going to a ride's last turn with its house order filled earns its star. Nothing else does, and nothing
+- Going to a ride's last turn with its house order filled earns its star. Nothing else does, and no key
   takes a star away, not even an undo.
+- Going to the last turn with a special order filled counts that order. Nothing else does, and no key takes
+  it back.
 - Every change to a ride's dividers or order leaves one step to undo, and nothing else does. Undoing it
   brings back that ride's game exactly as it was, and leaves the cursor and the other rides alone.
 - A tip is to ride exactly when your dividers fill the order. Any other tip can be followed, and from any
   layout, following them wins within two tips for each divider. This rests on a check at run time, below.
+
+**The save**
+- A save has the park's ride and cursor, and each ride's star, filled specials, order, dividers, turn shown,
+  turns reached and undo steps. Its bytes read back as that save.
+- A park that's opened from a save has just those, so opening neither adds nor drops a star or a special.
+  That the game's own saves are always accepted is only tested.
+- In a park that's opened, even in its undo steps, no divider is on a wall or on another, there aren't too
+  many, and no turn is past the end.
+- Opening a file only reads, makes folders and takes the lock. No save is written unless opening succeeded.
 
 ## What's only tested
 
@@ -90,6 +122,13 @@ These hold for any walls, dividers and turns, on every call that returns.
 - That a new order always turns up, and can't be filled with a divider to spare. They come from
   src/specials.txt, and test/specials.stet rides every layout to check that it lists exactly the orders
   that take all of a ride's dividers. If you change a ride, that script says how to write the list again.
+- That `o` deals the unfilled specials first, and each ride's total.
+- That a park plays on after a restart as if you'd never left, tips included, on random keys.
+- That a damaged file is refused with no crash, including an order that the ride doesn't have, and undo steps
+  that no keys could have left.
+- When and where the file is written, the lock, and what a kill, a signal or a failing disk leaves. These run
+  on a simulated machine. test/long_park.stet also times the built program's keys with 10,000 undo steps,
+  starts a second game, and kills the first.
 - Which divider or edge a tip picks when it has a choice, and its words and cursor on the screen.
 - The picture, with color and without, the animation and the log's rows.
 - The keys, which are played at random against a plain account of the game. test/run.stet wins a ride on
@@ -111,5 +150,6 @@ These hold for any walls, dividers and turns, on every call that returns.
 | course, puzzle, rides | A tank and its turns, its order, and the drawings of the nine rides |
 | specials | The layouts that new orders come from |
 | game, motion, app | The player's dividers, rewinding and tips, a turn in progress, and the interface's state with its undo |
+| save, save_file, autosave | What's kept and its bytes, the file and its lock, and the task that saves during play |
 | bitmap, picture, panel, view, main | The screen and the keys |
 | proofs/ | The lemmas, for flow, on why the lemonade lies level |
