@@ -1,7 +1,8 @@
 # Notes
 
 ## Open questions
-None.
+- Should `e` take an order that can be filled with fewer dividers, such as 16 0 on ride 1? Today it's
+  refused, by rule 11. `o` never deals one, so no friend can be stuck on it.
 
 ## Rules that must always hold
 1. No lemonade appears or vanishes: what's in the tank plus what has spilled is what I started with.
@@ -16,7 +17,8 @@ None.
 9. A star or a filled special is only ever earned by filling that order. It's never taken away, and once
    saved is never lost, whether I undo, quit, get killed or start a second game.
 10. Undoing a step puts the ride back exactly as it was, but for its star and filled specials.
-11. A new order is never the house order, can be filled with my dividers, and can't be filled with fewer.
+11. A new order, dealt or typed, can be filled with my dividers, and can't be filled with fewer. `o` never
+    deals the house order.
 12. If I keep doing what the tips say, from any layout, I win.
 13. With no color, at every stop, I can tell an open edge, a wall and a divider apart, find the cursor on
     any of them, and see lemonade wherever there is some.
@@ -24,6 +26,9 @@ None.
     played straight on.
 15. If the game is killed at any moment, the save stays whole, and lacks at most the last second's play.
 16. A file that's refused is never changed, and no file crashes the game.
+17. A typed order that's taken is exactly the one that I typed, cup for cup. It plays as any other order
+    does, with tips, undo, stars, filled specials and saving.
+18. Until an order is taken, typing changes nothing in my park.
 
 ## Other rules
 - Dividers can be changed at any turn, and that takes the ride back to the station.
@@ -36,14 +41,24 @@ None.
 - The log shows only the turns that have been reached with the present dividers.
 - A key that's pressed during a turn's animation finishes that turn first, and then acts.
 - While the rules are showing, a key only closes them, even q. While the terminal is too small, q quits
-  and the game's other keys do nothing.
+  and the game's other keys do nothing, even if the order line is open.
 - Only a ride's house order earns its star. Changing the order clears the dividers.
-- A new order differs from the one that it replaces, and asks for some lemonade. `o` always finds one,
+- A dealt order differs from the one that it replaces, and asks for some lemonade. `o` always finds one,
   with no wait. It's one that I haven't filled, if there's any besides the present order.
+- `e` opens the order line, which holds up to 20 digits and spaces, typed or pasted. Extra spaces and
+  leading zeros don't matter. Backspace rubs out the last character, and Enter takes the order. Esc, or
+  Enter on a blank line, closes it with no message. Ctrl-C, Ctrl-Z and Ctrl-L work as ever, and other keys
+  do nothing, even q.
+- A terminal sends Alt and a key just as it does Esc and then that key, so the two within 50 ms count as
+  Alt, and do nothing. But on the order line, Esc and then `e` start a blank line however fast they come.
+- A typed order is taken if it's the house order, which is the same as `O`, or one of the ride's specials,
+  filled or not. Typing the present order changes nothing, and shows no message.
+- Anything else closes the line, changes nothing and says why: "This ride has 2 cups." for the wrong number
+  of amounts, and otherwise "That order can't be filled on this ride, or doesn't need all of its dividers."
 - A special order counts as filled, once, when I reach the last turn with it filled, tips or not. The
   panel always shows the ride's count, and "done" beside a special order that I've filled.
-- A step is a Space, `c`, `o` or `O` that changed the dividers or the order. So `c` with no dividers is no
-  step, though it takes the ride back to the station.
+- A step is a Space, `c`, `o`, `O` or typed order that changed the dividers or the order. So `c` with no
+  dividers is no step, though it takes the ride back to the station.
 - `u` brings back the order, the dividers, the turn shown and the log from just before this ride's latest
   step, and leaves the cursor where it is. Each ride keeps all of its own steps. There's no redo. With no
   step left, it says "Nothing to undo."
@@ -52,7 +67,8 @@ None.
   layout. Otherwise it points at the first edge of that layout that has no divider.
 - Every ride is open from the start.
 - The save has the ride and the cursor, and each ride's order, dividers, turn shown, log, star, filled
-  specials and undo steps. It doesn't have the last key's message, or whether the rules were showing.
+  specials and undo steps. It doesn't have the last key's message, a half-typed order, or whether the rules
+  were showing.
 - A turn that's being animated is saved as finished, with whatever it earns.
 - Saving never makes a key lag, even with 10,000 undo steps.
 - The game doesn't start if its file can't be read, its folder can't be made, it's damaged or it's in use.
