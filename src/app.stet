@@ -222,6 +222,22 @@ pub fn App.take_house_order(edit self) {
   if not attempt.has_house_order() { attempt.change_to(Game.new(attempt.ride.puzzle)) }
 }
 
+const no_such_order =
+  "That order can't be filled on this ride, or doesn't need all of its dividers."
+
+// Takes this order, if it's the house order or one of the ride's specials.
+pub fn App.take_order(edit self, order: [Size]) {
+  edit attempt = @attempts[@current]
+  if order == attempt.game.puzzle.order { return }
+  if order == attempt.ride.puzzle.order { return @take_house_order() }
+
+  listed = specials.for_ride(attempt.ride).filter(special => special.order == order)
+  match attempt.ride.puzzle.with_order(order, listed.map(special => special.layout)) {
+    some(chosen) => attempt.change_to(Game.new(chosen))
+    none => @notice = no_such_order
+  }
+}
+
 // Moves the cursor one square toward this side of the screen, unless that would leave the tank.
 pub fn App.move_cursor(edit self, screen_side: Side) {
   side = @game().tank().tilt().facing(screen_side)

@@ -52,3 +52,9 @@ pub fn Puzzle.with_new_order(
 
   none
 }
+
+// Returns the puzzle for this order on the same course. It's none if none of these layouts serves
+// it.
+pub fn Puzzle.with_order(self, order: [Size], layouts: [List<Edge>]) -> Puzzle? {
+  Puzzle.new(@course, try layouts.first_where(layout => @course.served(layout) == order))
+}
