@@ -19,13 +19,14 @@ between `►` and `◄`.
 | `r` | Rotate the cursor |
 | Space | Place a divider, or pick one up |
 | `c` | Clear the dividers |
-| `u` | Undo this ride's latest Space, `c`, `o` or `O`, as far back as you like |
+| `u` | Undo this ride's latest Space, `c`, `o`, `O` or typed order, as far back as you like |
 | Enter, or `.` | Take a turn |
 | Backspace, or `,` | Rewind a turn |
 | `0` to `9` | Go straight to that turn |
 | `t` | Get a tip |
 | `n`, `p` | Next or previous ride |
 | `o`, `O` | Take a new order, or go back to the house order |
+| `e` | Type in an order |
 | `?`, `q` | Show the rules, or quit |
 
 To win the first ride, press Right three times, Down, Space, and then Enter four times.
@@ -40,6 +41,10 @@ To win the first ride, press Right three times, Down, Space, and then Enter four
 A ride's house order earns its star. Its other orders are specials, and the panel counts those that
 you've filled. `o` deals one that you haven't, if there's any besides the present order. One that you
 have filled has "done" beside it.
+
+To try the same order as a friend, press `e`, type an amount for each cup, A first, with spaces between them,
+and press Enter. Backspace rubs out, and Esc cancels. You can type the house order or any of the ride's
+specials. An order that can't be filled, or doesn't need all of your dividers, is refused.
 
 ## Your progress
 
@@ -149,6 +154,7 @@ These hold for any walls, dividers and turns, on every call that returns.
 | grid, deal, flow, tank | The geometry, the rule for splitting, where a unit goes, and the lemonade itself |
 | course, puzzle, rides | A tank and its turns, its order, and the drawings of the nine rides |
 | specials | The layouts that new orders come from |
+| order_line | The line that an order is typed into |
 | game, motion, app | The player's dividers, rewinding and tips, a turn in progress, and the interface's state with its undo |
 | save, save_file, autosave | What's kept and its bytes, the file and its lock, and the task that saves during play |
 | bitmap, picture, panel, view, main | The screen and the keys |

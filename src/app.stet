@@ -3,6 +3,7 @@ import random
 import ./game { Game, Snapshot }
 import ./grid { Edge, Side }
 import ./motion { Motion }
+import ./order_line { OrderLine }
 import ./puzzle { Puzzle }
 import ./rides { Ride }
 import ./save { Save, SavedAttempt }
@@ -121,6 +122,8 @@ pub type App {
   // The answer to the last key, such as a tip or a refusal.
   pub notice: Text = "",
   pub is_showing_rules: Bool = false,
+  // The order that's being typed, if the line is open.
+  pub order_line: OrderLine? = none,
   rng: random.Rng,
 }
   claim @current < @attempts.size
@@ -235,6 +238,20 @@ pub fn App.take_order(edit self, order: [Size]) {
   match attempt.ride.puzzle.with_order(order, listed.map(special => special.layout)) {
     some(chosen) => attempt.change_to(Game.new(chosen))
     none => @notice = no_such_order
+  }
+}
+
+// Closes the order line, and takes what it says.
+pub fn App.take_typed_order(edit self) {
+  line = @order_line.take() else return
+  cups = @game().puzzle.course.cups.size
+  if line.amount_count() == 0 { return }
+  if line.amount_count() != cups {
+    @notice = "This ride has {cups.with_noun("cup")}."
+  } else if line.amounts() is some(order) {
+    @take_order(order)
+  } else {
+    @notice = no_such_order
   }
 }
 

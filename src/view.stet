@@ -5,6 +5,7 @@ import ./app { App }
 import ./autosave { Autosave }
 import ./game { Game }
 import ./motion
+import ./order_line { OrderLine }
 import ./panel
 import ./picture
 
@@ -22,6 +23,12 @@ const key_summary: List<(Str, Str)> = [
   ("q", "quit"),
 ]
 
+const typing_summary: List<(Str, Str)> = [
+  ("0-9", "an amount for each cup, A first"),
+  ("space", "between them"),
+  ("bksp", "rub out"),
+]
+
 const rules = """
   Place your dividers, and then ride. You win if each cup ends with exactly what was ordered. The cups turn with the tank.
 
@@ -32,7 +39,7 @@ const rules = """
   space          place or pick up      0 to 9        go to that turn
   c              clear the dividers    n, p          next, previous ride
   t              get a tip             o, O          new order, house order
-  u              undo space, c, o or O
+  u              undo space/c/o/O/e    e             type in an order
   """
 
 // This runs again after every key or timer, so it changes the state only inside a handler.
@@ -54,7 +61,7 @@ pub fn show(edit state: App, has_color: Bool) {
       }
 
       on_key(key => {
-        if key is :char('q') and not state.is_showing_rules {
+        if key is :char('q') and not state.is_showing_rules and state.order_line is none {
           ui.quit()
         } else {
           press(edit state, key)
@@ -88,6 +95,8 @@ fn press(edit state: App, key: Key) {
     return
   }
 
+  if state.order_line is not none { return press_on_order_line(edit state, key) }
+
   match key {
     :up | :char('k') => state.move_cursor(:top)
     :down | :char('j') => state.move_cursor(:bottom)
@@ -104,8 +113,20 @@ fn press(edit state: App, key: Key) {
     :char('p') => state.change_ride(-1)
     :char('o') => state.take_new_order()
     :char('O') => state.take_house_order()
+    :char('e') => state.order_line = OrderLine.new()
     :char('?') => state.is_showing_rules = true
     :char(other) => if other.to_digit(10) is some(turn) { state.go_to(turn) }
+    else => {}
+  }
+}
+
+fn press_on_order_line(edit state: App, key: Key) {
+  edit line = state.order_line else return
+  match key {
+    :char(typed) => line.add(typed)
+    :backspace => line.rub_out()
+    :enter => state.take_typed_order()
+    :escape => state.order_line = none
     else => {}
   }
 }
@@ -119,14 +140,27 @@ fn board(state: App, has_color: Bool) {
     panel.show(state)
   })
 
+  if state.order_line is some(line) { return prompt(line) }
   (message, style) = status(state)
   ui.label(" {message}", style: style)
-  ui.styled_text(key_summary.flat_map(((key, action)) => {
+  ui.styled_text(key_hints(key_summary))
+}
+
+// This takes the rows of the status and the keys.
+fn prompt(line: OrderLine) {
+  field = "{line.text}_".pad_end(order_line.max_size + 1)
+  endings = key_hints([("enter", "take this order"), ("esc", "cancel")])
+  ui.styled_text([Run { text: " Order: {field} ", style: panel.lemon }] + endings)
+  ui.styled_text(key_hints(typing_summary))
+}
+
+fn key_hints(keys: [(Str, Str)]) -> List<Run> {
+  keys.flat_map(((key, action)) => {
     [
       Run { text: " {key}", style: Style { bold: true } },
       Run { text: " {action} ", style: panel.quiet },
     ]
-  }))
+  })
 }
 
 fn draw_tank(edit frame: Frame, state: App, has_color: Bool) {

@@ -1,0 +1,22 @@
+// The line that an order is typed into.
+pub const max_size = 20
+
+pub type OrderLine { pub readonly text: Text = "" }
+
+pub fn OrderLine.new() -> OrderLine { OrderLine {} }
+
+// Only digits and spaces go in, and only while there's room.
+pub fn OrderLine.add(edit self, typed: Char) {
+  if typed is '0'..='9' | ' ' and @text.size < max_size { @text.push_char(typed) }
+}
+
+pub fn OrderLine.rub_out(edit self) { _ = @text.pop() }
+
+pub fn OrderLine.amount_count(self) -> Size { @text.words().count() }
+
+// Returns none if an amount is too large to count.
+pub fn OrderLine.amounts(self) -> List<Size>? {
+  var found = List<Size>()
+  for word in @text.words() { found.push(try Size.of(try word.to_int())) }
+  found
+}
