@@ -1,6 +1,6 @@
 // What the screen shows, and what each key does.
 import extra/term_ui as ui
-import extra/tui { Frame, Key, Run, Style }
+import extra/tui { Event, Frame, Key, Run, Style }
 import ./app { App }
 import ./autosave { Autosave }
 import ./game { Game }
@@ -60,6 +60,7 @@ pub fn show(edit state: App, has_color: Bool) {
         ui.dialog("rules", "How to play", width: :fixed(min_columns), () => rules_page())
       }
 
+      ui.intercept_keys(event => offer_to_order_line(edit state, event))
       on_key(key => {
         if key is :char('q') and not state.is_showing_rules and state.order_line is none {
           ui.quit()
@@ -129,6 +130,18 @@ fn press_on_order_line(edit state: App, key: Key) {
     :escape => state.order_line = none
     else => {}
   }
+}
+
+// Takes what's meant for the line but doesn't arrive as a plain key, and returns whether it did.
+fn offer_to_order_line(edit state: App, event: Event) -> Bool {
+  edit line = state.order_line else return false
+  match event {
+    :paste(text) => for typed in text.chars { line.add(typed) }
+    :key(:char('e'), :alt) => line = OrderLine.new()  // This is how Esc and a quick e arrive.
+    else => return false
+  }
+
+  true
 }
 
 fn board(state: App, has_color: Bool) {

@@ -590,6 +590,21 @@ test "e finishes a turn that's in motion, and the line outlasts a terminal that'
   expect render(edit session, edit state) == before
 }
 
+fn pasted(text: Str) -> Text { "\x1b[200~{text}\x1b[201~" }
+
+test "a paste's digits and spaces go into an open line, and the rest of it does nothing" {
+  expect screen_after("e4{pasted("q 12\r")}") == screen_after("e4 12")
+  expect screen_after("e{pasted("1".repeat(100_000))}") == screen_after("e{"1".repeat(20)}")
+  expect screen_after(pasted("e4 12\r")) == screen_after("")
+}
+
+test "Esc and a quick e start a blank line, and other keys with Alt do nothing" {
+  expect screen_after("e12 4\x1be") == screen_after("e")
+  expect screen_after("e12 4\x1be\r") == screen_after("")
+  expect screen_after("\x1be") == screen_after("")
+  expect screen_after(" 2e12 4\x1b{each("q", "c", "1", "\x7f", "\r")}") == screen_after(" 2e12 4")
+}
+
 const all_keys = "hjklr ctu.,npoO?0123456789"
 
 test "no keys lose the cursor or overflow the screen" (choices: List<u8>) {
