@@ -1,4 +1,5 @@
 // These tests run the real main on a simulated machine, with its own disk and terminals.
+import codec
 import extra/tui
 import server/scenarios {
   HostProcess, main_host, read_file_bytes, set_disk_fault, start_command, wait, write_file,
@@ -92,6 +93,50 @@ test "filled specials add up over several sittings" with scenarios {
     last = view.order_row(sitting(""))
     next = view.order_row(sitting("o"))
     expect rows.has(next) and next != last
+  })
+}
+
+test "a typed order is saved, and goes on like any other" with scenarios {
+  on_machine(() => {
+    _ = sitting("pe10 3 3\r")
+    game = start()
+    expect screen(game).contains("[9]") and view.order_row(screen(game)) == "10 3 3"
+    filled = press(game, "t t t 8")
+    expect filled.contains("8 ↻     10   3   3    12")
+    expect filled.contains("Specials filled: 1 of 76")
+    expect view.order_row(press(game, "uuuu")) == "7 5 4"
+    expect press(game, "u").contains("Nothing to undo.")
+    expect quit(game) == 0 and sitting("").contains("Specials filled: 1 of 76")
+  })
+}
+
+test "Ctrl-C quits from the order line, and what was half typed isn't saved" with scenarios {
+  on_machine(() => {
+    game = start()
+    fresh = screen(game)
+    expect press(game, "e12 4").contains("Order: 12 4")
+    wait(each(0s, 1s))
+    expect quit(game, "\x03") == 130
+    again = screen(start())
+    expect again == fresh and view.order_row(again) == "8 8" and not again.contains("Order:")
+  })
+}
+
+// The game wrote this before it had e. It has the first ride's star, and the second's special.
+const earlier_save = """
+  TGVtb25hZGUgVGhyb3VnaCB0aGUgQ29ya3NjcmV3IHNhdmUKAAAAAAAAASEMqEA3g3Mbv2I50akEbAJF
+  kK7Lks6ETBwxQ7tjo2ShAout+LIMCQRCCAgEYKEETBwxQ7tjo2RgAEIICAABhEwcMUO7Y6NkoQKLrfiy
+  CwIEQQQEYUEEogRMHDFDu2OjZGAAQQwAYABBBAAAhEwcMUO7Y6NkYABDAAwMAGBgAIRMHDFDu2OjZGAA
+  QgwMAGBgAIRMHDFDu2OjZGAAQwgECABgYACETBwxQ7tjo2RgAEIICABgYACETBwxQ7tjo2RgAEMEEAQA
+  YGAAhEwcMUO7Y6NkYABDBAwQAGBgAIRMHDFDu2OjZGAAQwcFBABgYAABgout+LILAg==
+  """
+
+test "a save from before orders could be typed still opens" with scenarios {
+  on_machine(() => {
+    write_file(file, codec.from_base64(earlier_save) else panic("it's base64"))
+    opened = sitting("")
+    expect opened.contains("★ [2]") and view.order_row(opened) == "4 done"
+    expect sitting("e8\rt 4").contains("Specials filled: 2 of 2")
   })
 }
 

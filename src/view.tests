@@ -259,8 +259,17 @@ const pick_up_tip = "Tip: pick up the divider at the cursor."
 
 pub fn state_after(keys: Str) -> App {
   var state = App.new(1)
-  for key in keys.chars { press(edit state, :char(key)) }
+  for key in keys.chars { press(edit state, key_for(key)) }
   state
+}
+
+fn key_for(sent: Char) -> Key {
+  match sent {
+    '\r' => :enter
+    '\x1b' => :escape
+    '\x7f' => :backspace
+    else => :char(sent)
+  }
 }
 
 test "a tip accepts a layout that wins, though it isn't the order's own" {
@@ -605,12 +614,12 @@ test "Esc and a quick e start a blank line, and other keys with Alt do nothing" 
   expect screen_after(" 2e12 4\x1b{each("q", "c", "1", "\x7f", "\r")}") == screen_after(" 2e12 4")
 }
 
-const all_keys = "hjklr ctu.,npoO?0123456789"
+const all_keys = "hjklr ctu.,npoOe?0123456789\r\x1b\x7f"
 
 test "no keys lose the cursor or overflow the screen" (choices: List<u8>) {
   var state = App.new(1), session = ui.Session.new((80, 24))
   for choice in choices {
-    press(edit state, :char(Char(all_keys[choice % all_keys.size])))
+    press(edit state, key_for(Char(all_keys[choice % all_keys.size])))
     expect state.cursor.is_inside()
   }
 
@@ -636,20 +645,53 @@ const key_runs: List<Str> = [
   "p", "u", "u", "uu",
 ]
 
+// Each ride has one of these orders, and refuses most.
+const typed_orders: List<Str> = [
+  "8 8", "4 12", " 012  4", "16 0", "8", "12", "0 12 0", "0 4 8", "4 0 8",
+]
+
+fn random_typing(edit rng: random.Rng) -> Text {
+  ending = ["\r", "\r", "\r", "u7\x7f\r", "\x7f\r", "\x1b"][rng.below(6)]
+  "e{typed_orders[rng.below(typed_orders.size)]}{ending}"
+}
+
 fn random_keys(edit rng: random.Rng) -> Text {
-  List.filled_by(40, _ => key_runs[rng.below(key_runs.size)]).join("")
+  List
+    .filled_by(40, _ => {
+      key_runs[rng.below(key_runs.size)]
+        + if rng.chance(0.15) { random_typing(edit rng) } else { "" }
+    })
+    .join("")
+}
+
+// Follows a key on the order line, and returns the amounts that it enters, if any.
+fn type_into(edit line: Text?, sent: Char) -> List<Size>? {
+  edit text = line else return none
+  if sent is '0'..='9' | ' ' and text.size < 20 { text.push_char(sent) }
+  if sent == '\x7f' { _ = text.pop() }
+  amounts = text.split(' ').filter_map(word => Size.of(try word.to_int()))
+  if sent is '\r' | '\x1b' { line = none }
+  if sent == '\r' { amounts } else { none }
 }
 
 test "the keys play as a plain account of the rules does" (seed: u64) {
   var rng = random.new(seed), state = App.new(seed)
   var park = List.filled(9, Progress {}), current = rng.below(9)
   var steps = List.filled(9, List<(Progress, Game)>())
+  var line: Text? = none
   state.change_ride(current)
-  for key in random_keys(edit rng).chars {
+  for sent in random_keys(edit rng).chars {
     (before, cursor) = (state.game().puzzle, state.cursor)
     (track, house_order) = (before.course, state.attempt().ride.puzzle.order)
     game_before = copy settled(state).game()
-    press(edit state, :char(key))
+    press(edit state, key_for(sent))
+
+    // On the order line a key is like x, which does nothing, unless it takes an order.
+    key = if line is none { sent } else { 'x' }
+    entered = type_into(edit line, sent)
+    is_taken = entered is some(order)
+      and order != before.order
+      and specials.listed_for(state.attempt().ride.name).any(listed => listed.order == order)
     edit progress = park[current]
     progress_before = copy progress
     match key {
@@ -659,6 +701,8 @@ test "the keys play as a plain account of the rules does" (seed: u64) {
         progress.restart(progress.dividers.union(Set.of([cursor])))
       }
       'c' | 'o' => progress.restart(Set())
+      'e' => line = ""
+      'x' => if is_taken { progress.restart(Set()) }
       'O' => if before.order != house_order { progress.restart(Set()) }
       'u' => if steps[current].pop() is some((earlier, earlier_game)) {
         progress = Progress {
@@ -684,7 +728,7 @@ test "the keys play as a plain account of the rules does" (seed: u64) {
       ' ' | 'c' => progress.dividers != progress_before.dividers
       'o' => true
       'O' => before.order != house_order
-      else => false
+      else => is_taken
     }
 
     if is_step { steps[current].push((progress_before, game_before)) }
@@ -709,6 +753,11 @@ test "the keys play as a plain account of the rules does" (seed: u64) {
     }
 
     if key == 'O' { expect state.game().puzzle.order == house_order }
+    if key == 'x' {
+      expect state.game().puzzle.order == if is_taken { entered } else { before.order }
+    }
+
+    expect state.order_line?.text == line
   }
 }
 
@@ -735,11 +784,15 @@ test "quitting and starting again, at any point, changes nothing" (seed: u64) {
     saved = save.decode(settled(straight).to_save().encode()) else panic("it can't be read")
     var again = App.from_save(saved, seed) else panic("it was refused")
     expect again.attempts == settled(straight).attempts
-    press(edit straight, :char(key))
+
+    // A half-typed line isn't saved, so it's typed again.
+    expect again.order_line is none
+    again.order_line = straight.order_line
+    press(edit straight, key_for(key))
 
     // A new order is random, so it needn't be the same one.
     if key == 'o' { continue }
-    press(edit again, :char(key))
+    press(edit again, key_for(key))
     expect again.attempts == straight.attempts and again.current == straight.current
     expect again.cursor == straight.cursor and again.notice == straight.notice
   }

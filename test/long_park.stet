@@ -30,6 +30,14 @@ fn place_and_pick_up(edit game: Sitting) {
   }
 }
 
+// Takes one step, and undoes it.
+fn type_and_undo(edit game: Sitting) {
+  game.press("e16 1 0\r")
+  game.wait_for("order   16   1   0")
+  game.press("u")
+  game.wait_for("order    7   5   4")
+}
+
 fn start() -> Sitting {
   var game = sitting.start()
   game.wait_for("Dividers left: 3")
@@ -49,6 +57,11 @@ fn main() {
   // A key takes about 3 ms, so this leaves room for a busy machine.
   each_key = (Clock.monotonic() - began) / 200
   if each_key > 50ms { panic("a key took {each_key}") }
+
+  began_typing = Clock.monotonic()
+  for _ in 0..20 { type_and_undo(edit game) }
+  each_typed_key = (Clock.monotonic() - began_typing) / (20 * 9)
+  if each_typed_key > 50ms { panic("a typed key took {each_typed_key}") }
 
   var second = sitting.start()
   second.wait_for("in use")
