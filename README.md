@@ -88,8 +88,13 @@ These hold for any walls, dividers and turns, on every call that returns.
 
 **The game**
 - Every order is what some layout serves. Placing that layout is never refused, and riding it wins.
-- A new order is never the house order. It differs from the last, asks for some lemonade, and can't be
-  filled with no dividers. That it takes all of them is only tested.
+- An order that `o` deals is never the house order. It differs from the last, asks for some lemonade, and
+  can't be filled with no dividers. That it takes all of them is only tested.
+- A typed order that's taken has exactly the numbers on the line, cup for cup. It clears that ride's
+  dividers, goes back to the station, and leaves the cursor and the other rides alone. Which orders are
+  taken, and how keys become the line's text, are only tested.
+- While the order line is open, a key or a paste changes nothing in the park, unless it's an Enter that
+  takes an order.
 - The game counts as won exactly when it's at the last turn and your dividers serve the order.
 - A cup's amount is the units in its own squares. None is counted in two cups, or once it has spilled.
 - Every turn that you go back or forward to belongs to the dividers that are in the tank now.
@@ -127,6 +132,8 @@ These hold for any walls, dividers and turns, on every call that returns.
 - That a new order always turns up, and can't be filled with a divider to spare. They come from
   src/specials.txt, and test/specials.stet rides every layout to check that it lists exactly the orders
   that take all of a ride's dividers. If you change a ride, that script says how to write the list again.
+- That every special can be typed, and that an order which can't be filled, or needs fewer dividers, is
+  refused with a message. Typed orders are looked up in that same list.
 - That `o` deals the unfilled specials first, and each ride's total.
 - That a park plays on after a restart as if you'd never left, tips included, on random keys.
 - That a damaged file is refused with no crash, including an order that the ride doesn't have, and undo steps

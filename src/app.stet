@@ -228,8 +228,28 @@ pub fn App.take_house_order(edit self) {
 const no_such_order =
   "That order can't be filled on this ride, or doesn't need all of its dividers."
 
+// The two have the same rides, with the same one showing, and the same cursor.
+pub spec fn App.has_park_of(self, other: App) -> Bool {
+  identical(@attempts, other.attempts) and @current == other.current and @cursor == other.cursor
+}
+
+// The ride that was showing has a different order, and is in the station with no dividers. The
+// other rides and the cursor are as they were.
+pub spec fn App.has_changed_order(self, earlier: App) -> Bool {
+  @current == earlier.current
+    and @cursor == earlier.cursor
+    and @attempts.size == earlier.attempts.size
+    and @game().puzzle.order != earlier.game().puzzle.order
+    and @game().dividers.is_empty()
+    and @game().furthest_turn == 0
+    and every at, before in earlier.attempts { at == @current or identical(@attempts[at], before) }
+}
+
 // Takes this order, if it's the house order or one of the ride's specials.
 pub fn App.take_order(edit self, order: [Size]) {
+  claim @has_park_of(old self) or (@has_changed_order(old self) and @game().puzzle.order == order)
+  claim if order == (old self).attempt().ride.puzzle.order { @game().puzzle.order == order }
+
   edit attempt = @attempts[@current]
   if order == attempt.game.puzzle.order { return }
   if order == attempt.ride.puzzle.order { return @take_house_order() }
@@ -243,6 +263,12 @@ pub fn App.take_order(edit self, order: [Size]) {
 
 // Closes the order line, and takes what it says.
 pub fn App.take_typed_order(edit self) {
+  claim @order_line is none
+  claim @has_park_of(old self)
+    or (@has_changed_order(old self)
+      and old @order_line is some(typed)
+      and typed.says(@game().puzzle.order))
+
   line = @order_line.take() else return
   cups = @game().puzzle.course.cups.size
   if line.amount_count() == 0 { return }

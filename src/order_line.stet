@@ -14,9 +14,17 @@ pub fn OrderLine.rub_out(edit self) { _ = @text.pop() }
 
 pub fn OrderLine.amount_count(self) -> Size { @text.words().count() }
 
+// The line's numbers are these amounts, in this order, and it has no others.
+pub spec fn OrderLine.says(self, order: [Size]) -> Bool {
+  words = @text.words().list()
+  order.size == words.size and every at, word in words { word.to_int() == order[at] }
+}
+
 // Returns none if an amount is too large to count.
 pub fn OrderLine.amounts(self) -> List<Size>? {
+  claim if result is some(order) { @says(order) }
+
   var found = List<Size>()
-  for word in @text.words() { found.push(try Size.of(try word.to_int())) }
+  for word in @text.words().list() { found.push(try Size.of(try word.to_int())) }
   found
 }

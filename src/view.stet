@@ -89,6 +89,17 @@ fn on_key(handle: fn(Key)) {
 }
 
 fn press(edit state: App, key: Key) {
+  // Typing changes nothing in the park, unless it's Enter and takes just the order on the line.
+  claim if old state.order_line is some(line) and old state.motion is none {
+    state.has_park_of(old state)
+      or (key is :enter
+        and state.has_changed_order(old state)
+        and line.says(state.game().puzzle.order))
+  }
+
+  // No turn is left in motion once the line has opened.
+  claim if state.order_line is not none { state.motion is none }
+
   state.notice.clear()
   state.finish_motion()
   if state.is_showing_rules {
@@ -134,6 +145,8 @@ fn press_on_order_line(edit state: App, key: Key) {
 
 // Takes what's meant for the line but doesn't arrive as a plain key, and returns whether it did.
 fn offer_to_order_line(edit state: App, event: Event) -> Bool {
+  claim state.has_park_of(old state)
+
   edit line = state.order_line else return false
   match event {
     :paste(text) => for typed in text.chars { line.add(typed) }
