@@ -65,7 +65,12 @@ you quit. If that last try fails, the game says so and exits with 1.
 
 ## What's proved
 
-These hold for any walls, dividers and turns, on every call that returns.
+These hold for any walls, dividers and turns. They're about the game's rules and actions. Except where a
+rule says otherwise, it's only tested that each key runs the right action, that the screen shows its result,
+and that the game doesn't crash or hang.
+
+A *stop* is the tank at rest, in the station or after a turn. A *layout* is a set of dividers, and it
+*serves* the amounts that it leaves in the cups at the end.
 
 **The lemonade**
 - At every turn, the units in the tank plus those spilled equal the starting amount.
@@ -73,28 +78,29 @@ These hold for any walls, dividers and turns, on every call that returns.
   So at each stop, it's on the same side of them as at the stop before, and as where it was poured.
 - A spilled unit stays where it fell, and the leaks of the turns so far add up to the amount spilled.
 - The ride starts upright, and each stop is the one before it, turned the course's way and settled.
-- At a stop, no square holds more than 4 units, and lemonade has a wall or a full square under it.
+- At a stop, no square holds more than 4 units, and lemonade has a wall, a divider or a full square under it.
 - At a stop, each pool is level. No arm of it stands above a square of it that has room, and squares at
   one height differ by one unit at most, with the odd units on the left.
 
 **Overflow**
-- The move that's chosen for a unit is a fall, if it can fall. If not, it's to the next of the ways down
-  that the unit can reach, which take turns from the left. If there are none, it's to the next square
-  of its pocket. That each tick makes those moves, lowest unit first, is only tested.
-- A deal gives out each unit once, its shares differ by one at most, and the odd units go to its first
-  places. Every turn starts its deals afresh.
+- A unit is sent straight down if it can fall. If not, it's dealt to one of the ways down that it can
+  reach, which take turns from the left. If there are none, it's dealt to a square of its pocket. That the
+  units then go where they're sent, lowest first, is only tested.
+- A deal gives out each unit once, its shares differ by one at most, and the odd units go to the left.
+  Every turn starts its deals afresh.
 - Those shares are even only while the ways down stay the same. When a side fills up, a new deal begins,
   so the totals that leave a ledge's two ends can differ by more than one.
 
 **The game**
 - Every order is what some layout serves. Placing that layout is never refused, and riding it wins.
 - An order that `o` deals is never the house order. It differs from the last, asks for some lemonade, and
-  can't be filled with no dividers. That it takes all of them is only tested.
+  needs at least one divider. This is checked each time one is dealt. That it needs all of your dividers
+  is only tested.
 - A typed order that's taken has exactly the numbers on the line, cup for cup. It clears that ride's
   dividers, goes back to the station, and leaves the cursor and the other rides alone. Which orders are
-  taken, and how keys become the line's text, are only tested.
-- While the order line is open, a key or a paste changes nothing in the park, unless it's an Enter that
-  takes an order.
+  taken, how many dividers they come with, and how keys become the line's text, are only tested.
+- While the order line is open, no key or paste changes any ride or the cursor, except an Enter that takes
+  an order. This is proved of the keys themselves.
 - The game counts as won exactly when it's at the last turn and your dividers serve the order.
 - A cup's amount is the units in its own squares. None is counted in two cups, or once it has spilled.
 - Every turn that you go back or forward to belongs to the dividers that are in the tank now.
@@ -102,23 +108,25 @@ These hold for any walls, dividers and turns, on every call that returns.
   Placing or removing one takes the ride back to the station.
 - Each entry of the log has its own turn's direction and amounts. Its cups, its rest and the leaks so far
   add up to the starting amount. Printing it as a row is only tested.
-- Going to a ride's last turn with its house order filled earns its star. Nothing else does, and no key
-  takes a star away, not even an undo.
-- Going to the last turn with a special order filled counts that order. Nothing else does, and no key takes
-  it back.
-- Every change to a ride's dividers or order leaves one step to undo, and nothing else does. Undoing it
-  brings back that ride's game exactly as it was, and leaves the cursor and the other rides alone.
+- A star is earned only at a ride's last turn with its house order filled, and a special counts only at
+  the last turn with that order filled. No action takes either away, not even an undo.
+- Going straight to the last turn with the order filled always earns the star or counts the special. That
+  riding there with Enter does too is only tested.
+- Every change to a ride's dividers or order, apart from an undo, leaves one step to undo, and nothing else
+  does. Undoing it brings back the order, dividers, turn and log exactly as they were, and leaves the cursor
+  and the other rides alone.
 - A tip is to ride exactly when your dividers fill the order. Any other tip can be followed, and from any
   layout, following them wins within two tips for each divider. This rests on a check at run time, below.
 
 **The save**
-- A save has the park's ride and cursor, and each ride's star, filled specials, order, dividers, turn shown,
-  turns reached and undo steps. Its bytes read back as that save.
-- A park that's opened from a save has just those, so opening neither adds nor drops a star or a special.
-  That the game's own saves are always accepted is only tested.
-- In a park that's opened, even in its undo steps, no divider is on a wall or on another, there aren't too
-  many, and no turn is past the end.
+- A save has the ride that's showing and the cursor, and each ride's star, filled specials, order, dividers,
+  turn shown, turns reached and undo steps. Its bytes read back as that save.
+- A game that's rebuilt from a save has just those, so it neither gains nor loses a star or a special.
+- In that game, even in its undo steps, no divider is on a wall or on another, there aren't more than its
+  order comes with, and no turn is past the end.
 - Opening a file only reads, makes folders and takes the lock. No save is written unless opening succeeded.
+- The rest of a restart is only tested: that your latest play reaches the file, and that the next game reads
+  that file and accepts it.
 
 ## What's only tested
 
