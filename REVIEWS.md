@@ -1,5 +1,60 @@
 # Reviews
 
+## 2027-01-07, at b0eb0e8
+
+This looked where the review below didn't. The code is the same, so that review's findings still stand. I
+found one small bug, which takes a forged file, and none in the lemonade, the orders or the picture.
+
+### Bugs
+
+**1. A damaged save that's larger than memory crashes the game, if its header gives its size.** A player
+won't meet this by accident.
+
+    python3 -c 'open("big", "wb").write(b"Lemonade Through the Corkscrew save\n" + (64 << 30).to_bytes(8, "big"))'
+    truncate -s 64G big            # this takes no room on the disk
+    tmp/main --save big
+
+- Right answer: one line that names the file and says that it's damaged, and exit 1. Rule 16 of NOTES.md
+  says that no file crashes the game.
+- What it did: it printed "The program ran out of memory." and a stack trace, and exited with 102. At 1 GB
+  it refuses rightly, after using 1 GB of memory.
+
+### For the owner to decide
+
+- **An overflow can split 5 to the left and 7 to the right, with room to spare on both sides.** Press
+  `nnnnnlll`, Space, `j`, Space, `j`, Space and Enter. Ride 6's 16 units fall into a one-square pocket, and
+  the floor ends up holding 1, 4, 4 and 7. The rules page leads a player to expect 2, 4, 4 and 6. NOTES.md
+  and README.md allow it, since the pocket on the left fills and a new deal begins. It happens on 11 turns
+  out of 444,700, and never changes what's in the cups at the end.
+- **After a save has worked, the game can still say that it was denied.** Make the save's folder read-only,
+  start, and earn a star. Make it writable, and press `n`, so that "Not saved" goes. `q` exits with 0 and
+  the star is saved, but the last thing printed is "A save was denied, because the file's folder isn't
+  writable…". That line comes from Stet's library.
+- **Ctrl-Z doesn't save first.** Press `lllj`, Space, `4` and Ctrl-Z, all within 200 ms. The star stays
+  unsaved for as long as the game is suspended, and `kill -9` then loses it. `fg`, a plain `kill` and
+  leaving the shell all keep it. Rule 15 allows the loss if "the last second" means the last second of play.
+- **A read-only `.lock` file is one more way to have no lock,** as in the review below. Two games started,
+  and the one that saved second showed "Not saved" and lost its new star.
+
+### What I tried
+
+- The lemonade: I wrote a second model, which takes each unit all the way to rest before the next, and
+  compared it with the game's own code on every turn of all 87,449 layouts, with the units in eight
+  sequences. Only those 11 turns differ. It gives the same cups at the end of every layout, and the same
+  198 orders. The lemonade never ends a turn higher than it began. I had read the code first, so the model
+  isn't wholly independent.
+- The picture: I read back 19,680 of the built program's screens, half in color and half without, and
+  checked each wall, divider, pool, leak, cup letter and log row against where the units were.
+- Play: all nine stars and a special by riding with Enter, 900 keys at once, eight values of TERM, sizes
+  from 1 by 1 to 2000 by 1000, job control, signals while the terminal's output is stopped, redirected
+  input and output, and 13 odd command lines.
+- The file: read-only and unreadable saves, folders and locks, with root's override of permissions dropped.
+  Also hard links, a link that's repointed in play, a backup swapped in and out, and a save from the build
+  before typed orders. Of 20,000 altered saves with the right checksum, 221 opened and played, and the rest
+  were refused and left as they were.
+- Not tried: a second user, or a real terminal's fonts and colors. I didn't check README.md's "What's
+  proved" again, as the issue said to skip that.
+
 ## 2027-01-07, at d993e9e
 
 I found two small bugs, both in the handling of the save's path. Neither loses anything that was already
