@@ -383,3 +383,30 @@ test "whatever fails while saving, the save opens, and keeps the star that it ha
     if exit_code == 0 { expect again.contains("★ [★]") }
   })
 }
+
+fn rename(from: Path, to: Path) { main_host().run_function(() => io.rename(from, to)) }
+
+// The folder `link` leads to `drive`, and renaming that unplugs it.
+fn link_to_drive() {
+  main_host().run_function(() => {
+    io.make_folders("drive")
+    file_details.make_symlink("drive", at: "link")
+  })
+}
+
+fn all_names() -> List<Text> {
+  main_host().run_function(() => io.walk("/", _ => true).map(entry => entry.name))
+}
+
+test "the game doesn't start while the save's drive is unplugged" with scenarios {
+  on_machine(() => {
+    link_to_drive()
+    _ = sitting("lllj 4", "--save link/save")
+    rename("drive", "away")
+    before = all_names()
+    expect_refused("no such file or folder", "link/save")
+    expect all_names() == before
+    rename("away", "drive")
+    expect sitting("", "--save link/save").contains("[★]")
+  })
+}
