@@ -1,5 +1,6 @@
 // These tests run the real main on a simulated machine, with its own disk and terminals.
 import codec
+import system
 import extra/tui
 import server/scenarios {
   HostProcess, main_host, read_file_bytes, set_disk_fault, start_command, wait, write_file,
@@ -408,5 +409,39 @@ test "the game doesn't start while the save's drive is unplugged" with scenarios
     expect all_names() == before
     rename("away", "drive")
     expect sitting("", "--save link/save").contains("[★]")
+  })
+}
+
+test "a blank park opens only where it can be saved, whichever name is a link" with scenarios {
+  on_machine(() => {
+    (folder, name) = each(
+      ("/home", "ann"),
+      ("/home/ann", ".local"),
+      ("/home/ann/.local", "share"),
+      ("/home/ann/.local/share", "lemonade"),
+      ("/home/ann/.local/share/lemonade", "save"),
+    )
+    link = system.any_path("{folder}/{name}")
+    main_host().run_function(() => {
+      io.make_folders("/mnt/drive/games")
+      io.make_folders(system.any_path(folder))
+      io.remove(link)
+      file_details.make_symlink(
+        if name == "save" { "/mnt/drive/games/save" } else { "/mnt/drive/games" },
+        at: link,
+      )
+    })
+
+    path = "/home/ann/.local/share/lemonade/save"
+    arguments = each("", "--save {path}")
+    rename("/mnt/drive", "/mnt/away")
+    before = all_names()
+    game = start_command(arguments, has_terminal: true)
+    expect game.wait_for_exit(1s) == 1 and all_names() == before
+    expect game.terminal_output().lines().size == 1 and game.terminal_output().contains(path)
+
+    rename("/mnt/away", "/mnt/drive")
+    left = sitting("lllj 4", arguments)
+    expect left.contains("[★]") and sitting("", arguments) == left
   })
 }
