@@ -73,6 +73,8 @@
 - Saving never makes a key lag, even with 10,000 undo steps.
 - The game doesn't start if its file can't be read, its folder can't be made, it's damaged or it's in use.
   It says why in one line that names the file. Nor does it start with no HOME and neither option.
+- A folder can't be made where a link leads nowhere, as to a drive that's unplugged. The game then makes no
+  file or folder.
 - A save is damaged if it's empty, cut short, altered or not a save, or if it holds what the rules forbid,
   even in an undo step. That includes steps that no keys could have left. Its stars and filled specials are
   taken at its word, since undo can remove every trace of how they were earned.

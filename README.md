@@ -57,8 +57,10 @@ all. **To start over,** quit and delete that file.
 | `--no-save` | Play a fresh game, and read and write nothing |
 
 The game won't start if the file can't be read, is damaged, or is in use by another game, or if its folder
-can't be made. It says why, leaves the file as it is and exits with 1. An empty file beside the save, whose
-name ends in `.lock`, is how games tell that it's in use. It's harmless once they've ended.
+can't be made or is a link to a drive that's away. It says why, leaves the file as it is and exits with 1.
+
+An empty file beside the save, whose name ends in `.lock`, is how games tell that it's in use. It's harmless
+once they've ended.
 
 If saving fails, the panel shows "Not saved", and you can play on. It's tried again at each change and when
 you quit. If that last try fails, the game says so and exits with 1.

@@ -54,7 +54,8 @@ fn read_contents(path: Path) -> List<u8>? {
 
 // Makes the folder and takes the lock, if either is missing.
 fn SaveFile.reserve(edit self) {
-  if not io.exists(@folder) { io.make_folders(@folder) }
+  // `stat` follows links. One that leads nowhere, as to an unplugged drive, can't be made a folder.
+  if io.stat(@folder) is none { io.make_folders(@folder) }
 
   // The lock has a file of its own, since each write replaces the save. It's beside the real file,
   // so that a game that's started through a link finds it too.
