@@ -445,3 +445,24 @@ test "a blank park opens only where it can be saved, whichever name is a link" w
     expect left.contains("[★]") and sitting("", arguments) == left
   })
 }
+
+test "a star that's earned while the drive is unplugged is saved once it's back" with scenarios {
+  on_machine(() => {
+    link_to_drive()
+    game = start("--save link/save")
+    _ = press(game, "lllj 4")
+    wait(1s)
+    rename("drive", "away")
+    leaves_mount_point = each(false, true)
+    if leaves_mount_point {
+      main_host().run_function(() => file_details.make_folder("drive", 0o555))
+    }
+
+    _ = press(game, "nt 4")
+    wait(1s)
+    expect screen(game).contains("Not saved")
+    main_host().run_function(() => io.remove("drive"))
+    rename("away", "drive")
+    expect quit(game) == 0 and sitting("", "--save link/save").contains("★ [★]")
+  })
+}
