@@ -81,7 +81,8 @@
 - If saving fails, I can play on, even in a folder that was read-only from the start. "Not saved" shows
   until a save works, which is tried again at each change and on quitting.
 - If something else puts other contents in the file while I play, they're left alone, and saving fails. If
-  it removes the file, the next save writes it again.
+  it removes the file, the next save writes it again. Once the file is back as this game last read or wrote
+  it, as when its drive is plugged in again, the next save works.
 - Quitting with q exits with 0, Ctrl-C with 130, and a usage error with 2. A refused file or having no
   terminal exits with 1, and so do q and Ctrl-C if the last save fails. After a signal such as SIGTERM,
   the game saves, says so if it can't, and ends by that signal.

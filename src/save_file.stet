@@ -3,6 +3,7 @@ import cores
 import file_changes
 import file_details
 import io
+import sha256
 import ./app { App }
 import ./save
 
@@ -19,10 +20,11 @@ pub type SaveFile {
   pub readonly path: Path,
   folder: Path,
   lock: io.Lock? = none,
-  // What this game last found in the file or wrote to it.
+  // What this game opened the file with, or last wrote to it. That still counts while the file is
+  // missing, since it may come back.
   known: List<u8>? = none,
-  // The contents of a write that has failed since then, which the file may hold all the same.
-  unconfirmed: List<u8>? = none,
+  // The digests of the writes that have failed since then. The file may hold one all the same.
+  unconfirmed: Set<[u8; 32]> = Set(),
 }
 
 // Returns the file, which stays in use until it's dropped, and the park that it holds. The seed
@@ -76,12 +78,18 @@ pub fn SaveFile.write(edit self, contents: [u8]) {
   path = @path
   found = cores.without_blocking(() => file_changes.snapshot(path))
   if found.bytes is some(held) {
-    if @known != held and @unconfirmed != held { fail io.error(path, :changed) }
-    if held == contents and @unconfirmed is none { return }
+    if @known != held and not @unconfirmed.has(sha256.sha256(held)) {
+      fail io.error(path, :changed)
+    }
+
+    if held == contents and @unconfirmed.is_empty() { return }
   }
 
   if found.bytes is none or @lock is none { @reserve() }
-  (@known, @unconfirmed) = (found.bytes, contents)
-  cores.without_blocking(() => found.replace_if_unchanged(path, contents))
-  (@known, @unconfirmed) = (contents, none)
+  cores.without_blocking(() => found.replace_if_unchanged(path, contents)) catch e {
+    @unconfirmed.add(sha256.sha256(contents))
+    fail e
+  }
+
+  (@known, @unconfirmed) = (contents, Set())
 }
