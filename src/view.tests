@@ -607,6 +607,19 @@ test "a paste's digits and spaces go into an open line, and the rest of it does 
   expect screen_after(pasted("e4 12\r")) == screen_after("")
 }
 
+test "a tab, comma, line break or no-break space in a paste parts two amounts" {
+  between = each("\t", ",", "\n", "\r", "\r\n", "\u{a0}")
+  expect order_row(screen_after("e{pasted("4{between}12")}\r")) == "4 12"
+  keys = "ne{pasted("1{between}2")}\r"
+  expect screen_after(keys).contains("This ride has 1 cup.")
+  expect screen_after("{keys}u").contains("Nothing to undo.")
+}
+
+test "a typed comma or Tab is a space, and so are the letters in a paste" {
+  expect order_row(screen_after("e12{each(",", "\t")}4\r")) == "12 4"
+  expect order_row(screen_after("nne{pasted("A=2,B=16,C=2")}\r")) == "2 16 2"
+}
+
 test "Esc and a quick e start a blank line, and other keys with Alt do nothing" {
   expect screen_after("e12 4\x1be") == screen_after("e")
   expect screen_after("e12 4\x1be\r") == screen_after("")
