@@ -620,6 +620,25 @@ test "a typed comma or Tab is a space, and so are the letters in a paste" {
   expect order_row(screen_after("nne{pasted("A=2,B=16,C=2")}\r")) == "2 16 2"
 }
 
+test "a paste gives just its own numbers, whatever is around them" (
+  amounts: [u8; 3],
+  gaps: [(Char, Text); 4],
+) {
+  var text = ""
+  for at, (first, rest) in gaps {
+    for other in "{first}{rest}".chars {
+      text.push_char(if other.is_digit() { '-' } else { other })
+    }
+
+    if amounts.get(at) is some(amount) { text.add("{amount}") }
+  }
+
+  var state = state_after("e"), session = ui.Session.new((80, 24))
+  session.send_event(:paste(text))
+  _ = render(edit session, edit state)
+  expect state.order_line?.amounts() == amounts.map(amount => Size(amount))
+}
+
 test "Esc and a quick e start a blank line, and other keys with Alt do nothing" {
   expect screen_after("e12 4\x1be") == screen_after("e")
   expect screen_after("e12 4\x1be\r") == screen_after("")
