@@ -1,8 +1,9 @@
 # Notes
 
 ## Open questions
-- Should `e` take an order that can be filled with fewer dividers, such as 16 0 on ride 1? Today it's
-  refused, by rule 11. `o` never deals one, so no friend can be stuck on it.
+- Should a paste that starts with a digit be kept apart from a digit that's already on the line? Today it
+  goes on from it, as typing would, so 1 and then a pasted 2 make 12. Rule 19 is taken to be about the
+  numbers in one paste.
 
 ## Rules that must always hold
 1. No lemonade appears or vanishes: what's in the tank plus what has spilled is what I started with.
@@ -17,8 +18,8 @@
 9. A star or a filled special is only ever earned by filling that order. It's never taken away, and once
    saved is never lost, whether I undo, quit, get killed or start a second game.
 10. Undoing a step puts the ride back exactly as it was, but for its star and filled specials.
-11. A new order, dealt or typed, can be filled with my dividers, and can't be filled with fewer. `o` never
-    deals the house order.
+11. A new order, dealt or typed, can be filled with my dividers, and can't be filled with fewer, so 16 0 is
+    refused on ride 1. `o` never deals the house order.
 12. If I keep doing what the tips say, from any layout, I win.
 13. With no color, at every stop, I can tell an open edge, a wall and a divider apart, find the cursor on
     any of them, and see lemonade wherever there is some.
@@ -29,6 +30,7 @@
 17. A typed order that's taken is exactly the one that I typed, cup for cup. It plays as any other order
     does, with tips, undo, stars, filled specials and saving.
 18. Until an order is taken, typing changes nothing in my park.
+19. A paste never joins two numbers into one.
 
 ## Other rules
 - Dividers can be changed at any turn, and that takes the ride back to the station.
@@ -49,6 +51,8 @@
   leading zeros don't matter. Backspace rubs out the last character, and Enter takes the order. Esc, or
   Enter on a blank line, closes it with no message. Ctrl-C, Ctrl-Z and Ctrl-L work as ever, and other keys
   do nothing, even q.
+- On the line, a typed comma or Tab counts as a space, and so does anything but a digit in a paste. If a paste
+  is too long for the line, each run of spaces takes one place, and what still doesn't fit is left out.
 - A terminal sends Alt and a key just as it does Esc and then that key, so the two within 50 ms count as
   Alt, and do nothing. But on the order line, Esc and then `e` start a blank line however fast they come.
 - A typed order is taken if it's the house order, which is the same as `O`, or one of the ride's specials,

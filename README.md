@@ -44,7 +44,8 @@ have filled has "done" beside it.
 
 To try the same order as a friend, press `e`, type an amount for each cup, A first, with spaces between them,
 and press Enter. Backspace rubs out, and Esc cancels. You can type the house order or any of the ride's
-specials. An order that can't be filled, or doesn't need all of your dividers, is refused.
+specials. An order that can't be filled, or doesn't need all of your dividers, is refused. A comma or Tab
+counts as a space, and in a paste so does anything but a digit.
 
 ## Your progress
 

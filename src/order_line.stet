@@ -10,6 +10,15 @@ pub fn OrderLine.add(edit self, typed: Char) {
   if typed is '0'..='9' | ' ' and @text.size < max_size { @text.push_char(typed) }
 }
 
+// Anything but a digit counts as a space. If the paste is too long for the line, a run of spaces
+// takes one place, so that it can't push an amount's last digits off the end.
+pub fn OrderLine.paste(edit self, pasted: Str) {
+  fits = @text.size + pasted.char_count() <= max_size
+  for next in pasted.chars {
+    if next is '0'..='9' { @add(next) } else if fits or not @text.ends_with(" ") { @add(' ') }
+  }
+}
+
 pub fn OrderLine.rub_out(edit self) { _ = @text.pop() }
 
 pub fn OrderLine.amount_count(self) -> Size { @text.words().count() }

@@ -135,6 +135,7 @@ fn press(edit state: App, key: Key) {
 fn press_on_order_line(edit state: App, key: Key) {
   edit line = state.order_line else return
   match key {
+    :char(',') | :tab => line.add(' ')
     :char(typed) => line.add(typed)
     :backspace => line.rub_out()
     :enter => state.take_typed_order()
@@ -149,7 +150,7 @@ fn offer_to_order_line(edit state: App, event: Event) -> Bool {
 
   edit line = state.order_line else return false
   match event {
-    :paste(text) => for typed in text.chars { line.add(typed) }
+    :paste(text) => line.paste(text)
     :key(:char('e'), :alt) => line = OrderLine.new()  // This is how Esc and a quick e arrive.
     else => return false
   }

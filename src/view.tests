@@ -266,6 +266,7 @@ pub fn state_after(keys: Str) -> App {
 fn key_for(sent: Char) -> Key {
   match sent {
     '\r' => :enter
+    '\t' => :tab
     '\x1b' => :escape
     '\x7f' => :backspace
     else => :char(sent)
@@ -579,6 +580,7 @@ test "while the line is open, no key but Enter changes the park, and none quits"
     expected: Text? = match key {
       :escape => none
       :backspace => "12 "
+      :char(',') | :tab => "12 4 "
       :char(other) if other is '0'..='9' | ' ' => "12 4{other}"
       else => "12 4"
     }
@@ -601,8 +603,9 @@ test "e finishes a turn that's in motion, and the line outlasts a terminal that'
 
 fn pasted(text: Str) -> Text { "\x1b[200~{text}\x1b[201~" }
 
-test "a paste's digits and spaces go into an open line, and the rest of it does nothing" {
-  expect screen_after("e4{pasted("q 12\r")}") == screen_after("e4 12")
+test "a paste goes into an open line as digits and spaces, and does nothing else" {
+  expect screen_after("e4{pasted("q 12\r")}") == screen_after("e4  12 ")
+  expect order_row(screen_after("e{pasted("Cup A = 4, Cup B = 12")}\r")) == "4 12"
   expect screen_after("e{pasted("1".repeat(100_000))}") == screen_after("e{"1".repeat(20)}")
   expect screen_after(pasted("e4 12\r")) == screen_after("")
 }
@@ -679,7 +682,7 @@ const key_runs: List<Str> = [
 
 // Each ride has one of these orders, and refuses most.
 const typed_orders: List<Str> = [
-  "8 8", "4 12", " 012  4", "16 0", "8", "12", "0 12 0", "0 4 8", "4 0 8",
+  "8 8", "4 12", " 012  4", "16 0", "8", "12", "0 12 0", "0 4 8", "4 0 8", "12,4", "0\t4, 8",
 ]
 
 fn random_typing(edit rng: random.Rng) -> Text {
@@ -700,6 +703,7 @@ fn random_keys(edit rng: random.Rng) -> Text {
 fn type_into(edit line: Text?, sent: Char) -> List<Size>? {
   edit text = line else return none
   if sent is '0'..='9' | ' ' and text.size < 20 { text.push_char(sent) }
+  if sent is ',' | '\t' and text.size < 20 { text.push(' ') }
   if sent == '\x7f' { _ = text.pop() }
   amounts = text.split(' ').filter_map(word => Size.of(try word.to_int()))
   if sent is '\r' | '\x1b' { line = none }
