@@ -123,6 +123,23 @@ test "Ctrl-C quits from the order line, and what was half typed isn't saved" wit
   })
 }
 
+test "Esc cancels the line when the next key comes with it" with scenarios {
+  on_machine(() => {
+    game = start()
+    _ = press(game, "e12 ")
+    closed = press(game, "\x1bn")
+    expect not closed.contains("Order:") and closed.contains("[2]")
+    first_ride = press(game, "4\rp")
+    expect view.order_row(first_ride) == "8 8" and first_ride.contains("▸ 0")
+
+    _ = press(game, "e12 4\x1b\r")
+    wait(3s)
+    expect view.order_row(screen(game)) == "8 8" and screen(game).contains("▸ 1")
+    _ = press(game, "e")
+    expect quit(game, "\x1b\x03") == 130
+  })
+}
+
 // The game wrote this before it had e. It has the first ride's star, and the second's special.
 const earlier_save = """
   TGVtb25hZGUgVGhyb3VnaCB0aGUgQ29ya3NjcmV3IHNhdmUKAAAAAAAAASEMqEA3g3Mbv2I50akEbAJF
