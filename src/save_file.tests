@@ -140,6 +140,22 @@ test "Esc cancels the line when the next key comes with it" with scenarios {
   })
 }
 
+test "Ctrl-L redraws and Ctrl-Z suspends, however soon after Esc on the line" with scenarios {
+  on_machine(() => {
+    (key, effect) = each(("\x0c", "\x1b[2J"), ("\x1a", "\x1b[?1049l"))
+    game = start()
+    fresh = screen(game)
+    _ = press(game, "e12 4")
+    before = game.terminal_output().count(effect)
+    game.type_text("\x1b")
+    wait(each(100ms, 0s))
+    _ = press(game, key)
+    expect game.terminal_output().count(effect) > before
+    game.signal(:cont)
+    expect press(game, "") == fresh and quit(game) == 0
+  })
+}
+
 // The game wrote this before it had e. It has the first ride's star, and the second's special.
 const earlier_save = """
   TGVtb25hZGUgVGhyb3VnaCB0aGUgQ29ya3NjcmV3IHNhdmUKAAAAAAAAASEMqEA3g3Mbv2I50akEbAJF

@@ -642,6 +642,22 @@ test "a paste gives just its own numbers, whatever is around them" (
   expect state.order_line?.amounts() == amounts.map(amount => Size(amount))
 }
 
+// Each of the bursts arrives at once, with a pause after it.
+fn outcome_of(bursts: [Str]) -> (save.Save, Text, Bool) {
+  var state = App.new(1), session = ui.Session.new((80, 24))
+  for keys in bursts { session.send_keys(keys) }
+  screen = render(edit session, edit state)
+  (settled(state).to_save(), screen, session.has_quit())
+}
+
+test "on the line, Esc and any key do the same together as with a pause between them" {
+  keys = List.filled_by(128, code => "{Char(u8(code))}")
+    + ["é", "\x1b[A", "\x1bOB", "\x1b[1;5C", "\x1b[Z", "\x1b[3~", "\x1bOP", pasted("4")]
+  for key in keys {
+    expect outcome_of(["o 2e12 4\x1b{key}"]) == outcome_of(["o 2e12 4", "\x1b", key])
+  }
+}
+
 test "Esc and a quick e start a blank line, and other keys with Alt do nothing" {
   expect screen_after("e12 4\x1be") == screen_after("e")
   expect screen_after("e12 4\x1be\r") == screen_after("")
