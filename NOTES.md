@@ -30,7 +30,7 @@
 17. A typed order that's taken is exactly the one that I typed, cup for cup. It plays as any other order
     does, with tips, undo, stars, filled specials and saving.
 18. Until an order is taken, typing changes nothing in my park.
-19. A paste never joins two numbers into one.
+19. A paste never joins two numbers into one, and a canceled line is never taken.
 
 ## Other rules
 - Dividers can be changed at any turn, and that takes the ride back to the station.
@@ -54,7 +54,8 @@
 - On the line, a typed comma or Tab counts as a space, and so does anything but a digit in a paste. If a paste
   is too long for the line, each run of spaces takes one place, and what still doesn't fit is left out.
 - A terminal sends Alt and a key just as it does Esc and then that key, so the two within 50 ms count as
-  Alt, and do nothing. But on the order line, Esc and then `e` start a blank line however fast they come.
+  Alt, and do nothing. But on the order line, either one cancels the line, and the key then does its usual
+  job, even Ctrl-C, Ctrl-Z or Ctrl-L. README.md gives the exception, where the two spell another key.
 - A typed order is taken if it's the house order, which is the same as `O`, or one of the ride's specials,
   filled or not. Typing the present order changes nothing, and shows no message.
 - Anything else closes the line, changes nothing and says why: "This ride has 2 cups." for the wrong number

@@ -47,6 +47,11 @@ and press Enter. Backspace rubs out, and Esc cancels. You can type the house ord
 specials. An order that can't be filled, or doesn't need all of your dividers, is refused. A comma or Tab
 counts as a space, and in a paste so does anything but a digit.
 
+Esc cancels however soon the next key follows, and that key then does its usual job. On the line, Alt and a
+key do the same. There's one limit: terminals begin their other keys and their replies with Esc and `[`, `O`,
+`P`, `]` or `_`. If Esc, one of those and a third key all arrive within 50 ms, they may be read as such a
+sequence, and the line then stays open.
+
 ## Your progress
 
 The game saves by itself in `~/.local/share/lemonade/save`, and opens where you left it, undo steps and
@@ -103,7 +108,8 @@ A *stop* is the tank at rest, in the station or after a turn. A *layout* is a se
   dividers, goes back to the station, and leaves the cursor and the other rides alone. Which orders are
   taken, how many dividers they come with, and how keys become the line's text, are only tested.
 - While the order line is open, no key or paste changes any ride or the cursor, except an Enter that takes
-  an order. This is proved of the keys themselves.
+  an order, and Esc throws the line away. This is proved of the keys themselves. A key that arrives with Esc
+  or Alt is left out: it's only tested that it does just what it would after Esc and a pause.
 - The game counts as won exactly when it's at the last turn and your dividers serve the order.
 - A cup's amount is the units in its own squares. None is counted in two cups, or once it has spilled.
 - Every turn that you go back or forward to belongs to the dividers that are in the tank now.

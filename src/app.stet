@@ -124,6 +124,8 @@ pub type App {
   pub is_showing_rules: Bool = false,
   // The order that's being typed, if the line is open.
   pub order_line: OrderLine? = none,
+  // The view has quit for Ctrl-C, and not for q.
+  pub is_interrupted: Bool = false,
   rng: random.Rng,
 }
   claim @current < @attempts.size

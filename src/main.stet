@@ -33,18 +33,20 @@ const time_to_stop = 5s
 fn run_on_screen(edit app: App) -> ui.Ending {
   (ending, received) = terminal.full_screen(time_to_stop, screen => with ScreenIo = screen.io() {
     has_color = ScreenIo.palette() is not :plain | :no_color
-    ui.run(
+    ui.run_with_hand_over(
       edit app,
       ui.Options { uses_mouse: false, redraw_on: autosave.health_changed },
       (edit draft, edit provider) => with ui.View = edit provider {
         view.show(edit draft, has_color)
       },
+      // The view asks for this at a Ctrl-Z that term_ui has missed.
+      on_hand_over: (edit _) => { _ = ScreenIo.suspend() },
     )
   })
 
   // If a signal stopped the program, it exits by that signal once main has returned.
   if received is some(signal) { Signals.exit_with_signal(signal) }
-  ending
+  if app.is_interrupted { :interrupted } else { ending }
 }
 
 // Returns the exit code.

@@ -152,7 +152,7 @@ test "Ctrl-L redraws and Ctrl-Z suspends, however soon after Esc on the line" wi
     _ = press(game, key)
     expect game.terminal_output().count(effect) > before
     game.signal(:cont)
-    expect press(game, "") == fresh and quit(game) == 0
+    expect scenarios.becomes_true(1s, () => screen(game) == fresh) and quit(game) == 0
   })
 }
 

@@ -1,6 +1,6 @@
 // What the screen shows, and what each key does.
 import extra/term_ui as ui
-import extra/tui { Event, Frame, Key, Run, Style }
+import extra/tui { Event, Frame, Key, Mods, Run, Style }
 import ./app { App }
 import ./autosave { Autosave }
 import ./game { Game }
@@ -61,14 +61,7 @@ pub fn show(edit state: App, has_color: Bool) {
       }
 
       ui.intercept_keys(event => offer_to_order_line(edit state, event))
-      on_key(key => {
-        if key is :char('q') and not state.is_showing_rules and state.order_line is none {
-          ui.quit()
-        } else {
-          press(edit state, key)
-          Autosave.offer(state)
-        }
-      })
+      on_key(key => answer(edit state, key))
     }
   })
 
@@ -88,6 +81,15 @@ fn on_key(handle: fn(Key)) {
   })
 }
 
+fn answer(edit state: App, key: Key) {
+  if key is :char('q') and not state.is_showing_rules and state.order_line is none {
+    ui.quit()
+  } else {
+    press(edit state, key)
+    Autosave.offer(state)
+  }
+}
+
 fn press(edit state: App, key: Key) {
   // Typing changes nothing in the park, unless it's Enter and takes just the order on the line.
   claim if old state.order_line is some(line) and old state.motion is none {
@@ -96,6 +98,9 @@ fn press(edit state: App, key: Key) {
         and state.has_changed_order(old state)
         and line.says(state.game().puzzle.order))
   }
+
+  // Esc leaves no line for a later Enter to take.
+  claim if key is :escape and not old state.is_showing_rules { state.order_line is none }
 
   // No turn is left in motion once the line has opened.
   claim if state.order_line is not none { state.motion is none }
@@ -146,16 +151,35 @@ fn press_on_order_line(edit state: App, key: Key) {
 
 // Takes what's meant for the line but doesn't arrive as a plain key, and returns whether it did.
 fn offer_to_order_line(edit state: App, event: Event) -> Bool {
-  claim state.has_park_of(old state)
+  claim state.has_park_of(old state) or (event is :key(_, mods) and mods.has_alt)
 
   edit line = state.order_line else return false
   match event {
     :paste(text) => line.paste(text)
-    :key(:char('e'), :alt) => line = OrderLine.new()  // This is how Esc and a quick e arrive.
+    // This is how Esc and a quick key arrive.
+    :key(key, mods) if mods.has_alt => {
+      press(edit state, :escape)
+      answer_without_alt(edit state, key, mods)
+    }
     else => return false
   }
 
   true
+}
+
+// term_ui doesn't know its own keys when they come with Alt, so their jobs are done here too.
+fn answer_without_alt(edit state: App, key: Key, mods: Mods) {
+  match (key, mods) {
+    (_, :alt) => answer(edit state, key)
+    (:char('h'), :ctrl_alt) => answer(edit state, :backspace)
+    (:char('l'), :ctrl_alt) => ui.repaint()
+    (:char('z'), :ctrl_alt) => ui.hand_over()
+    (:char('c'), :ctrl_alt) => {
+      state.is_interrupted = true
+      ui.quit()
+    }
+    else => {}
+  }
 }
 
 fn board(state: App, has_color: Bool) {

@@ -658,11 +658,11 @@ test "on the line, Esc and any key do the same together as with a pause between 
   }
 }
 
-test "Esc and a quick e start a blank line, and other keys with Alt do nothing" {
+test "Esc and a quick e start a blank line, and off the line, keys with Alt do nothing" {
   expect screen_after("e12 4\x1be") == screen_after("e")
   expect screen_after("e12 4\x1be\r") == screen_after("")
   expect screen_after("\x1be") == screen_after("")
-  expect screen_after(" 2e12 4\x1b{each("q", "c", "1", "\x7f", "\r")}") == screen_after(" 2e12 4")
+  expect outcome_of([" 2\x1b{each("q", "c", "1", "\x7f", "\r")}"]) == outcome_of([" 2"])
 }
 
 const all_keys = "hjklr ctu.,npoOe?0123456789\r\x1b\x7f"
