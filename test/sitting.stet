@@ -43,8 +43,12 @@ pub fn Sitting.wait_for(edit self, text: Str) {
 
 pub fn Sitting.quit(self) {
   @press("q")
+  @wait_for_exit(0)
+}
 
+pub fn Sitting.wait_for_exit(self, expected: Int) {
   // Read to the end, since it can't end while the terminal's buffer is full.
   while @next_output() is not none {}
-  if not exec.wait_for_end(@child) is :exited(0) { panic("it didn't end cleanly") }
+  :exited(code) = exec.wait_for_end(@child) else panic("it didn't exit")
+  if code != expected { panic("it exited with {code}, not {expected}") }
 }
