@@ -12,7 +12,11 @@ with Fs, Disk, FileInfo, FileControl = FakeDisk.new()
 const place: Path = "drive/save"
 const stored: Path = "drive/stored"
 
-type Intruder = other_file
+type Intruder = other_file | pipe | folder | link(Target)
+type Target = pipe | device | folder | nothing | itself
+
+const intruders: List<Intruder> =
+  [:other_file, :pipe, :folder] + Target.all.map(target => Intruder.link(target))
 
 // Each of these is undone before the next, and the game tries to save in the meantime.
 type Mishap =
@@ -28,6 +32,13 @@ type Mishap =
 fn Intruder.arrive(self) {
   match self {
     :other_file => io.save(place, "hello")
+    :pipe => file_details.make_pipe(place, 0o600)
+    :folder => io.make_folders(place)
+    :link(:pipe) => file_details.make_symlink("../pipe", at: place)
+    :link(:device) => file_details.make_symlink("/dev/null", at: place)
+    :link(:folder) => file_details.make_symlink(".", at: place)
+    :link(:nothing) => file_details.make_symlink("nowhere", at: place)
+    :link(:itself) => file_details.make_symlink("save", at: place)
   }
 }
 
@@ -74,6 +85,7 @@ fn Mishap.befall(self, edit file: save_file.SaveFile, contents: [u8]) {
 
 fn play_through(mishaps: [Mishap]) {
   io.make_folders("drive")
+  file_details.make_pipe("pipe", 0o600)
   file_details.make_symlink("drive", at: "link")
   io.save(place, App.new(1).to_save().encode())
   var (file, _) = save_file.open("link/save", "link", 1)
@@ -87,4 +99,8 @@ test "a write fails during a mishap, harms nothing, and works afterward" (mishap
 
 test "a write that failed after it took the file's place isn't forgotten while the file is away" {
   play_through([each(:nothing, :removed), :failing_syncs(true), :unmounted])
+}
+
+test "whatever takes the file's place is left alone, and the write fails" {
+  play_through([:replaced(each(intruders))])
 }
