@@ -88,6 +88,8 @@
 - If something else puts other contents in the file while I play, they're left alone, and saving fails. If
   it removes the file, the next save writes it again. Once the file is back as this game last read or wrote
   it, as when its drive is plugged in again, the next save works.
+- Whatever takes the file's place that isn't a file is left alone too, and saving fails. That includes a
+  link that leads nowhere, unless it's the one that the game was started through.
 - Quitting with q exits with 0, Ctrl-C with 130, and a usage error with 2. A refused file or having no
   terminal exits with 1, and so do q and Ctrl-C if the last save fails. After a signal such as SIGTERM,
   the game saves, says so if it can't, and ends by that signal.

@@ -19,6 +19,8 @@ pub Refusal is Shown {
 pub type SaveFile {
   pub readonly path: Path,
   folder: Path,
+  // Where the path led when the game started. That's the path itself, unless it was a link.
+  target: Text,
   lock: io.Lock? = none,
   // What this game opened the file with, or last wrote to it. That still counts while the file is
   // missing, since it may come back.
@@ -37,7 +39,7 @@ pub fn open(path: Path, folder: Path, seed: u64) -> (SaveFile, App) {
     fail io.error(path, if stat.kind is :folder { :is_folder } else { :not_file })
   }
 
-  var file = SaveFile { path, folder }
+  var file = SaveFile { path, folder, target: target_of(path) }
   file.reserve()
   contents = read_contents(path) else return (file, App.new(seed))
   saved = save.decode(contents) else fail Refusal.damaged
@@ -46,9 +48,17 @@ pub fn open(path: Path, folder: Path, seed: u64) -> (SaveFile, App) {
   (file, park)
 }
 
+fn target_of(path: Path) -> Text { file_details.resolve_link(path).display() }
+
+// Returns none if the file is missing. What isn't a file is refused, since reading a pipe or a
+// device might never end.
+fn open_file(path: Path) -> io.File? {
+  file_details.open_regular_file(path) catch io.Error { reason: :missing, .. } { return none }
+}
+
 // Returns none if the file is missing.
 fn read_contents(path: Path) -> List<u8>? {
-  opened = io.open(path) catch io.Error { reason: :missing, .. } { return none }
+  opened = try open_file(path)
   header = opened.read_exact(0, save.header_size) else fail Refusal.damaged
   if not save.fits_header(header, opened.size()) { fail Refusal.damaged }
   opened.read_all()
@@ -75,8 +85,18 @@ fn SaveFile.reserve(edit self) {
 // Replaces the file in one step, unless it has these contents already. The slow calls are made on
 // other threads, so that keys don't wait for the disk.
 pub fn SaveFile.write(edit self, contents: [u8]) {
-  path = @path
-  found = cores.without_blocking(() => file_changes.snapshot(path))
+  (path, target) = (@path, @target)
+  found = cores.without_blocking(() => {
+    bytes = open_file(path)?.read_all()
+
+    // A link that leads nowhere isn't a file either, unless the game was started through it.
+    if bytes is none and io.exists(path) and target_of(path) != target {
+      fail io.error(path, :not_file)
+    }
+
+    file_changes.Snapshot { bytes }
+  })
+
   if found.bytes is some(held) {
     if @known != held and not @unconfirmed.has(sha256.sha256(held)) {
       fail io.error(path, :changed)
