@@ -39,7 +39,35 @@ fn replace_with_pipe(is_removed: Bool) {
   }
 }
 
+// A sparse file of this size takes no room on the disk, but wouldn't fit in memory.
+const huge = 64 << 30
+
+fn expect_huge() {
+  if io.stat("park")?.size != huge { panic("the file was changed") }
+}
+
+fn start_on_huge_file() {
+  io.remove("park")
+  io.save("park", concat(["Lemonade Through the Corkscrew save\n", u64(huge).be_bytes()]))
+  io.open_to_write("park").resize(huge)
+  var game = sitting.start()
+  game.wait_for("can't open park: it's damaged")
+  game.wait_for_exit(1)
+  expect_huge()
+}
+
+fn grow_during_play() {
+  var game = start_with_star()
+  io.open_to_write("park").resize(huge)
+  game.press("n")
+  game.wait_for("Not saved")
+  expect_unsaved_quit(edit game)
+  expect_huge()
+}
+
 fn main() {
+  start_on_huge_file()
+  grow_during_play()
   replace_with_pipe(is_removed: false)
   replace_with_pipe(is_removed: true)
 }
