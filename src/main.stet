@@ -1,6 +1,7 @@
 // Lemonade Through the Corkscrew: takes over the terminal, and runs the game until the player
 // quits.
 import cli
+import file_changes
 import io
 import screen_io { ScreenIo }
 import settings
@@ -25,6 +26,10 @@ Options is cli.Cli { save as "--save FILE" }
 
 // A file that's refused is never written.
 claim before save_file.SaveFile.write(_, _) { save_file.open returned _ }
+
+// No file is read whole past the limit in README.md, and no save that's past it is written.
+claim before io.File.read_all(_, max_bytes) { max_bytes <= 16_000_000 }
+claim before file_changes.Snapshot.replace_if_unchanged(_, _, data) { data.size <= 16_000_000 }
 
 // How long the program has to finish after a signal such as SIGTERM.
 const time_to_stop = 5s

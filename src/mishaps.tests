@@ -104,3 +104,14 @@ test "a write that failed after it took the file's place isn't forgotten while t
 test "whatever takes the file's place is left alone, and the write fails" {
   play_through([:replaced(each(intruders))])
 }
+
+test "a park of 16,000,000 bytes is written, and a larger one leaves the last good save" {
+  var (file, _) = save_file.open(place, "drive", 1)
+  largest = List.filled(16_000_000, u8(1))
+  file.write("small")
+  expect_unsaved(edit file, largest + [1])
+  expect io.read(place) == "small".bytes
+  file.write(largest)
+  expect io.stat(place)?.size == 16_000_000
+  file.write("small")
+}

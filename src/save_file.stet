@@ -85,6 +85,13 @@ fn SaveFile.reserve(edit self) {
 // Replaces the file in one step, unless it has these contents already. The slow calls are made on
 // other threads, so that keys don't wait for the disk.
 pub fn SaveFile.write(edit self, contents: [u8]) {
+  claim never uses files except [
+    files.read,
+    io.make_folders,
+    io.lock,
+    file_changes.Snapshot.replace_if_unchanged,
+  ]
+
   (path, target) = (@path, @target)
   found = cores.without_blocking(() => {
     bytes = open_file(path)?.read_all()

@@ -1,0 +1,56 @@
+// Plays the built program on a park whose save is as large as it can be.
+import io
+import tasks
+import /src/app { App }
+import /src/save { Save }
+import ./sitting
+
+const limit = 16_000_000
+
+// On the first ride, it has placed a divider and picked it up again this many times.
+fn park_after(rounds: Size) -> Save {
+  var park = App.new(1)
+  for _ in 0..2 { park.toggle_divider() }
+  var saved = park.to_save()
+  round = copy saved.attempts[0].history
+  for _ in 1..rounds { saved.attempts[0].history.extend(round) }
+  saved
+}
+
+fn most_rounds() -> Size {
+  (small, larger) = (park_after(100_000).encode().size, park_after(100_001).encode().size)
+  100_000 + (limit - small) / (larger - small)
+}
+
+fn main() {
+  rounds = most_rounds()
+  too_large = park_after(rounds + 1).encode()
+  largest = park_after(rounds).encode()
+  if not largest.size <= limit < too_large.size { panic("the saves aren't at the limit") }
+
+  io.save("park", too_large)
+  var game = sitting.start()
+  game.wait_for("it's damaged")
+  game.wait_for_exit(1)
+  if io.read("park") != too_large { panic("a refused file was changed") }
+
+  io.save("park", largest)
+  game = sitting.start()
+  game.wait_for("Put a Lid on It")
+  game.press("  ")
+  game.wait_for("Not saved")
+  game.press("q")
+  game.wait_for("too large")
+  game.wait_for_exit(1)
+
+  // The last good save may have the first of those steps. Undoing makes room again.
+  game = sitting.start()
+  game.wait_for("Put a Lid on It")
+  game.press("  ")
+  game.wait_for("Not saved")
+  game.press("uuuu")
+  game.quit()
+  saved = save.decode(io.read("park")) else panic("the save isn't whole")
+  steps = saved.attempts[0].history.size
+  if not 2 * rounds - 2 <= steps < 2 * rounds { panic("the save has {steps} steps") }
+}
