@@ -83,6 +83,8 @@
 - A save is damaged if it's empty, cut short, altered or not a save, or if it holds what the rules forbid,
   even in an undo step. That includes steps that no keys could have left. Its stars and filled specials are
   taken at its word, since undo can remove every trace of how they were earned.
+- A file of more than 16,000,000 bytes is damaged too, and is refused at once. During play it's left alone,
+  and saving fails. So it does for a park that's too large for that limit, which keeps its last good save.
 - If saving fails, I can play on, even in a folder that was read-only from the start. "Not saved" shows
   until a save works, which is tried again at each change and on quitting.
 - If something else puts other contents in the file while I play, they're left alone, and saving fails. If

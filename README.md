@@ -69,7 +69,11 @@ An empty file beside the save, whose name ends in `.lock`, is how games tell tha
 once they've ended.
 
 If saving fails, the panel shows "Not saved", and you can play on. It's tried again at each change and when
-you quit. If that last try fails, the game says so and exits with 1.
+you quit. If that last try fails, the game says so and exits with 1. Whatever has taken the file's place is
+left alone, and saving works again once that has gone, or the file is back as the game left it.
+
+A save can have up to 16,000,000 bytes, which is about a million undo steps. A larger file is refused as
+damaged. A park that outgrows the limit shows "Not saved", and keeps its last good save.
 
 ## What's proved
 
@@ -134,6 +138,8 @@ A *stop* is the tank at rest, in the station or after a turn. A *layout* is a se
 - In that game, even in its undo steps, no divider is on a wall or on another, there aren't more than its
   order comes with, and no turn is past the end.
 - Opening a file only reads, makes folders and takes the lock. No save is written unless opening succeeded.
+- No save of more than 16,000,000 bytes is written. That a larger file is refused, and that one of just that
+  size opens, is only tested.
 - The rest of a restart is only tested: that your latest play reaches the file, and that the next game reads
   that file and accepts it.
 

@@ -39,7 +39,7 @@ fn Position.can_step_to(self, next: Position) -> Bool {
 
 // A file has this line, its own size, the body's CRC-32, and then the body.
 const title: Str = "Lemonade Through the Corkscrew save\n"
-pub const header_size = title.size + 8 + 4
+const header_size = title.size + 8 + 4
 
 pub fn Save.encode(self) -> List<u8> {
   claim decode(result) == self
@@ -49,14 +49,9 @@ pub fn Save.encode(self) -> List<u8> {
   concat([title, size.be_bytes(), crc.crc32(0, body).be_bytes(), body])
 }
 
-// Returns whether a file that starts with these bytes could be a whole save. That's known without
-// reading the rest, which may be huge.
-pub fn fits_header(start: [u8], file_size: Size) -> Bool {
-  start.starts_with(title) and start.be64(title.size) == u64(file_size)
-}
-
 pub fn decode(contents: [u8]) -> Save? {
-  if not fits_header(contents, contents.size) { return none }
+  if not contents.starts_with(title) { return none }
+  if contents.be64(title.size) != u64(contents.size) { return none }
   body = try contents.slice(header_size, contents.size)
   if contents.be32(header_size - 4) != crc.crc32(0, body) { return none }
   bytes.try_decode<Save>(body)

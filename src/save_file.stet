@@ -7,9 +7,13 @@ import sha256
 import ./app { App }
 import ./save
 
+// This has room for about a million undo steps.
+const max_size = 16_000_000
+
 pub table Refusal | message: LogLine {
   damaged         | "it's damaged"
   in_use          | "it's in use by another game"
+  too_large       | "your park is too large to save"
 }
 
 pub Refusal is Shown {
@@ -52,16 +56,12 @@ fn target_of(path: Path) -> Text { file_details.resolve_link(path).display() }
 
 // Returns none if the file is missing. What isn't a file is refused, since reading a pipe or a
 // device might never end.
-fn open_file(path: Path) -> io.File? {
-  file_details.open_regular_file(path) catch io.Error { reason: :missing, .. } { return none }
-}
-
-// Returns none if the file is missing.
 fn read_contents(path: Path) -> List<u8>? {
-  opened = try open_file(path)
-  header = opened.read_exact(0, save.header_size) else fail Refusal.damaged
-  if not save.fits_header(header, opened.size()) { fail Refusal.damaged }
-  opened.read_all()
+  opened = file_details.open_regular_file(path) catch io.Error { reason: :missing, .. } {
+    return none
+  }
+
+  opened.read_all(max_size) catch io.Error { reason: :too_large, .. } { fail Refusal.damaged }
 }
 
 // Makes the folder and takes the lock, if either is missing.
@@ -92,9 +92,10 @@ pub fn SaveFile.write(edit self, contents: [u8]) {
     file_changes.Snapshot.replace_if_unchanged,
   ]
 
+  if contents.size > max_size { fail Refusal.too_large }
   (path, target) = (@path, @target)
   found = cores.without_blocking(() => {
-    bytes = open_file(path)?.read_all()
+    bytes = read_contents(path)
 
     // A link that leads nowhere isn't a file either, unless the game was started through it.
     if bytes is none and io.exists(path) and target_of(path) != target {
