@@ -499,3 +499,19 @@ test "a star that's earned while the drive is unplugged is saved once it's back"
     expect quit(game) == 0 and sitting("", "--save link/save").contains("★ [★]")
   })
 }
+
+test "a drive that stops answering shows the warning, and doesn't stop me quitting" with scenarios {
+  on_machine(() => {
+    game = start()
+    _ = press(game, "lllj 4")
+    wait(1s)
+    set_disk_fault(:stalled("games"))
+    expect press(game, "nt 4").contains("★ [★]")
+    wait(11s)
+    expect screen(game).contains("Not saved")
+    game.type_text("q")
+    expect game.wait_for_exit(21s) == 1 and game.terminal_output().contains("was not saved")
+    set_disk_fault(:ok)
+    expect sitting("").contains("[★] 2")
+  })
+}
