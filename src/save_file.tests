@@ -515,3 +515,31 @@ test "a drive that stops answering shows the warning, and doesn't stop me quitti
     expect sitting("").contains("[★] 2")
   })
 }
+
+test "whichever name stops answering, and whenever, the game goes on or says why" with scenarios {
+  on_machine(() => {
+    _ = sitting("")
+    stalled = each("games", "games/mine", file, "games/mine/park.lock")
+    if each(false, true) {
+      set_disk_fault(:stalled(stalled))
+      game = start_command("--save {file}", has_terminal: true)
+      expect game.wait_for_exit(11s) == 1 and game.terminal_output().contains(file)
+      return set_disk_fault(:ok)
+    }
+
+    // With no file, a save has to see to the folder and the lock as well.
+    game = start()
+    if stalled != file and each(false, true) { scenarios.remove_file(file) }
+    game.type_text("lllj 4")
+    wait(1ms * each(0..8))
+    set_disk_fault(:stalled(stalled), optional: true)
+    left = press(game, "nt 4")
+    expect left.contains("★ [★]")
+    wait(21s)
+    saved = main_host().edit_disk(disk => save.decode(try disk.files.get(file)))
+    expect screen(game).contains("Not saved") != (saved?.attempts[1].was_won else false)
+
+    set_disk_fault(:ok)
+    expect quit(game) == 0 and sitting("") == left
+  })
+}
