@@ -4,6 +4,8 @@
 - Should a paste that starts with a digit be kept apart from a digit that's already on the line? Today it
   goes on from it, as typing would, so 1 and then a pasted 2 make 12. Rule 19 is taken to be about the
   numbers in one paste.
+- How long should the game wait for a disk that has stopped answering? It must never hang, and no time is
+  given, so today it's 10 seconds for each step. A disk that's slower than that can't be saved to.
 
 ## Rules that must always hold
 1. No lemonade appears or vanishes: what's in the tank plus what has spilled is what I started with.

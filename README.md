@@ -72,6 +72,9 @@ If saving fails, the panel shows "Not saved", and you can play on. It's tried ag
 you quit. If that last try fails, the game says so and exits with 1. Whatever has taken the file's place is
 left alone, and saving works again once that has gone, or the file is back as the game left it.
 
+If the disk doesn't answer for 10 seconds, the game doesn't start, or the save counts as failed. Quitting can
+then take about 20 seconds.
+
 A save can have up to 16,000,000 bytes, which is about a million undo steps. A larger file is refused as
 damaged. A park that outgrows the limit shows "Not saved", and keeps its last good save.
 

@@ -44,7 +44,8 @@ pub fn run(edit file: SaveFile) {
   }
 }
 
-// This runs to its end even in a canceled task, so that no write is left to race with the next.
+// This runs to its end even in a canceled task, so that no write is left to race with the next. The
+// write has a time limit of its own.
 pub fn save_now(edit file: SaveFile, take park: App) {
   // Nothing can stop a turn once it has begun, and watching it may take more than a second.
   park.finish_motion()

@@ -4,16 +4,21 @@ import file_changes
 import file_details
 import io
 import sha256
+import tasks
 import ./app { App }
 import ./save
 
 // This has room for about a million undo steps.
 const max_size = 16_000_000
 
+// A disk that takes longer than this over one step has stopped answering.
+const patience = 10s
+
 pub table Refusal | message: LogLine {
   damaged         | "it's damaged"
   in_use          | "it's in use by another game"
   too_large       | "your park is too large to save"
+  no_answer       | "the disk isn't answering"
 }
 
 pub Refusal is Shown {
@@ -39,17 +44,25 @@ pub fn open(path: Path, folder: Path, seed: u64) -> (SaveFile, App) {
   claim never uses files except [files.read, io.make_folders, io.lock]
 
   if path.display().ends_with("/") { fail io.error(path, :is_folder) }
-  if io.stat(path) is some(stat) and stat.kind is not :file {
+  if on_disk(() => io.stat(path)) is some(stat) and stat.kind is not :file {
     fail io.error(path, if stat.kind is :folder { :is_folder } else { :not_file })
   }
 
-  var file = SaveFile { path, folder, target: target_of(path) }
+  var file = SaveFile { path, folder, target: on_disk(() => target_of(path)) }
   file.reserve()
-  contents = read_contents(path) else return (file, App.new(seed))
+  contents = on_disk(() => read_contents(path)) else return (file, App.new(seed))
   saved = save.decode(contents) else fail Refusal.damaged
   park = App.from_save(saved, seed) else fail Refusal.damaged
   file.known = contents
   (file, park)
+}
+
+// Every call on a file goes through this. It's made on another thread, so that keys don't wait for
+// the disk, and is given up if the disk doesn't answer.
+fn on_disk<R: Owned>(step: concurrent fn() -> R fails io.Error | Refusal) -> R {
+  tasks.limit_waits(patience, () => cores.without_blocking(step)) catch cores.Interrupted(_) {
+    fail Refusal.no_answer
+  }
 }
 
 fn target_of(path: Path) -> Text { file_details.resolve_link(path).display() }
@@ -66,24 +79,29 @@ fn read_contents(path: Path) -> List<u8>? {
 
 // Makes the folder and takes the lock, if either is missing.
 fn SaveFile.reserve(edit self) {
-  // `stat` follows links. One that leads nowhere, as to an unplugged drive, can't be made a folder.
-  if io.stat(@folder) is none { io.make_folders(@folder) }
+  (path, folder, has_lock) = (@path, @folder, @lock is not none)
 
+  // `stat` follows links. One that leads nowhere, as to an unplugged drive, can't be made a folder.
+  on_disk(() => if io.stat(folder) is none { io.make_folders(folder) })
+  if on_disk(() => new_lock(path, has_lock)) is some(lock) { @lock = lock }
+}
+
+// Returns none if the lock that this game has is still there, or if it can't have one.
+fn new_lock(path: Path, has_lock: Bool) -> io.Lock? {
   // The lock has a file of its own, since each write replaces the save. It's beside the real file,
   // so that a game that's started through a link finds it too.
-  lock_path: Path = "{file_details.resolve_link(@path)}.lock"
-  if @lock is not none and io.exists(lock_path) { return }
+  lock_path: Path = "{file_details.resolve_link(path)}.lock"
+  if has_lock and io.exists(lock_path) { return none }
 
   // A folder that's read-only or full can't be given a lock, and the game goes on without one.
   // `write` still won't replace what another game has saved.
-  @lock = io.lock(lock_path, wait: 0s) catch e {
+  io.lock(lock_path, wait: 0s) catch e {
     if e.reason is :busy { fail Refusal.in_use }
-    return
+    return none
   }
 }
 
-// Replaces the file in one step, unless it has these contents already. The slow calls are made on
-// other threads, so that keys don't wait for the disk.
+// Replaces the file in one step, unless it has these contents already.
 pub fn SaveFile.write(edit self, contents: [u8]) {
   claim never uses files except [
     files.read,
@@ -94,7 +112,7 @@ pub fn SaveFile.write(edit self, contents: [u8]) {
 
   if contents.size > max_size { fail Refusal.too_large }
   (path, target) = (@path, @target)
-  found = cores.without_blocking(() => {
+  found = on_disk(() => {
     bytes = read_contents(path)
 
     // A link that leads nowhere isn't a file either, unless the game was started through it.
@@ -114,7 +132,7 @@ pub fn SaveFile.write(edit self, contents: [u8]) {
   }
 
   if found.bytes is none or @lock is none { @reserve() }
-  cores.without_blocking(() => found.replace_if_unchanged(path, contents)) catch e {
+  on_disk(() => found.replace_if_unchanged(path, contents)) catch e {
     @unconfirmed.add(sha256.sha256(contents))
     fail e
   }
