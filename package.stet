@@ -5,4 +5,4 @@ limits src/main.stet
   may run nothing
   // --save can name a file anywhere, and no narrower line allows the lock file beside it.
   may edit anything
-  only src/save_file, test/full_park, test/long_park, test/odd_files may use files
+  only src/save_file, test/forged, test/full_park, test/long_park, test/odd_files may use files
