@@ -26,4 +26,24 @@ fn expect_refused(saved: Save) {
   game.wait_for_exit(1)
 }
 
-fn main() { expect_refused(with_growing_steps()) }
+type Part = attempts | specials | steps | order | dividers
+
+// It's a fresh save, but for one list that fills the file.
+fn with_long(part: Part) -> Save {
+  var saved = App.new(1).to_save()
+  start = copy saved.attempts[0].present
+  match part {
+    :attempts => saved.attempts = List.filled(800_000, saved.attempts[0])
+    :specials => saved.attempts[0].filled_specials = Set.of(List.filled_by(2_500_000, at => [at]))
+    :steps => saved.attempts[0].history = List.filled(2_500_000, start)
+    :order => saved.attempts[0].present.order = List.filled(14_000_000, 8)
+    :dividers => saved.attempts[0].present.dividers = edges(7_000_000)
+  }
+
+  saved
+}
+
+fn main() {
+  for part in Part.all { expect_refused(with_long(part)) }
+  expect_refused(with_growing_steps())
+}
