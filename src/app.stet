@@ -92,8 +92,6 @@ fn Attempt.from_saved(saved: SavedAttempt, take ride: Ride) -> Attempt? {
     return none
   }
 
-  if not saved.has_possible_steps(ride.puzzle.order) { return none }
-
   // Making a puzzle rides its layout, so each is made once, and only if it's needed.
   needed = Set.of(saved.history.map(position => position.order) + [saved.present.order])
   var puzzles: List<Frozen<Puzzle>> = [Frozen.of(ride.puzzle)]
@@ -109,6 +107,9 @@ fn Attempt.from_saved(saved: SavedAttempt, take ride: Ride) -> Attempt? {
   }
 
   game = (try Snapshot.from_position(saved.present, puzzles)).restored()
+
+  // This comes last, since it's only quick once each step is known to have few dividers.
+  if not saved.has_possible_steps(ride.puzzle.order) { return none }
   Attempt { ride, game, was_won: saved.was_won, filled_specials: saved.filled_specials, history }
 }
 
