@@ -99,8 +99,9 @@ fn press(edit state: App, key: Key) {
         and line.says(state.game().puzzle.order))
   }
 
-  // Esc leaves no line for a later Enter to take.
+  // Esc leaves no line for a later Enter to take, and the rules are never in its way.
   claim if key is :escape and not old state.is_showing_rules { state.order_line is none }
+  claim not state.is_showing_rules or state.order_line is none
 
   // No turn is left in motion once the line has opened.
   claim if state.order_line is not none { state.motion is none }
