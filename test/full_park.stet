@@ -1,9 +1,12 @@
 // Plays the built program on a park whose save is as large as it can be.
+import exec
+import file_details
+import file_trees
 import io
 import tasks
 import /src/app { App }
 import /src/save { Save }
-import ./sitting
+import ./sitting { Sitting }
 
 const limit = 16_000_000
 
@@ -20,6 +23,42 @@ fn park_after(rounds: Size) -> Save {
 fn most_rounds() -> Size {
   (small, larger) = (park_after(100_000).encode().size, park_after(100_001).encode().size)
   100_000 + (limit - small) / (larger - small)
+}
+
+fn is_draft_unfinished() -> Bool {
+  io.list(".").any(entry => file_trees.is_unfinished(entry.name) and entry.stat.size < limit / 2)
+}
+
+// Stops the game partway through a save, which only a park this large takes long enough for.
+fn stop_in_a_save(game: Sitting) {
+  for _ in 0..20 {
+    game.press("n")
+    give_up_at = Clock.monotonic() + 2s
+    while not is_draft_unfinished() and Clock.monotonic() < give_up_at { _ = tasks.sleep(1ms) }
+    _ = Exec.signal(game.child, :stop, group: false)
+    _ = tasks.sleep(100ms)
+    if is_draft_unfinished() { return }
+    _ = Exec.signal(game.child, :cont, group: false)
+  }
+
+  panic("no save was caught")
+}
+
+fn put_pipe_during_a_save() {
+  var game = sitting.start()
+  game.wait_for("Put a Lid on It")
+  stop_in_a_save(game)
+  io.remove("park")
+  file_details.make_pipe("park", 0o600)
+  _ = Exec.signal(game.child, :cont, group: false)
+  began = Clock.monotonic()
+  game.wait_for("Not saved")
+  game.press("q")
+  game.wait_for_exit(1)
+
+  // This takes under a second, and the time limit for a disk that has hung would take ten.
+  if Clock.monotonic() - began > 8s { panic("the save waited for the pipe") }
+  if io.stat("park")?.kind != :pipe { panic("the pipe has gone") }
 }
 
 fn main() {
@@ -53,4 +92,6 @@ fn main() {
   saved = save.decode(io.read("park")) else panic("the save isn't whole")
   steps = saved.attempts[0].history.size
   if not 2 * rounds - 2 <= steps < 2 * rounds { panic("the save has {steps} steps") }
+
+  put_pipe_during_a_save()
 }
