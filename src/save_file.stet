@@ -132,10 +132,24 @@ pub fn SaveFile.write(edit self, contents: [u8]) {
   }
 
   if found.bytes is none or @lock is none { @reserve() }
-  on_disk(() => found.replace_if_unchanged(path, contents)) catch e {
+
+  // This reads the file again, and would wait on a pipe that had arrived in the meantime.
+  tasks.cancel_when(
+    () => on_disk(() => found.replace_if_unchanged(path, contents)),
+    () => wait_until_not_file(path),
+  ) catch e {
     @unconfirmed.add(sha256.sha256(contents))
     fail e
   }
 
   (@known, @unconfirmed) = (contents, Set())
+}
+
+// Returns once something that isn't a file has this path, or the task is canceled.
+fn wait_until_not_file(path: Path) {
+  while tasks.sleep(100ms) is :woke {
+    // If the disk is failing, the write will say so itself.
+    seen = on_disk(() => io.stat(path)) catch _ { none }
+    if seen is some(stat) and stat.kind is not :file { return }
+  }
 }
