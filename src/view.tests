@@ -643,8 +643,8 @@ test "a paste gives just its own numbers, whatever is around them" (
 }
 
 // Each of the bursts arrives at once, with a pause after it.
-fn outcome_of(bursts: [Str]) -> (save.Save, Text, Bool) {
-  var state = App.new(1), session = ui.Session.new((80, 24))
+fn outcome_of(take state: App, bursts: [Str]) -> (save.Save, Text, Bool) {
+  var session = ui.Session.new((80, 24))
   for keys in bursts { session.send_keys(keys) }
   screen = render(edit session, edit state)
   (settled(state).to_save(), screen, session.has_quit())
@@ -653,8 +653,9 @@ fn outcome_of(bursts: [Str]) -> (save.Save, Text, Bool) {
 test "on the line, Esc and any key do the same together as with a pause between them" {
   keys = List.filled_by(128, code => "{Char(u8(code))}")
     + ["é", "\x1b[A", "\x1bOB", "\x1b[1;5C", "\x1b[Z", "\x1b[3~", "\x1bOP", pasted("4")]
+  typing = state_after("o 2e12 4")
   for key in keys {
-    expect outcome_of(["o 2e12 4\x1b{key}"]) == outcome_of(["o 2e12 4", "\x1b", key])
+    expect outcome_of(typing, ["\x1b{key}"]) == outcome_of(typing, ["\x1b", key])
   }
 }
 
@@ -662,7 +663,8 @@ test "Esc and a quick e start a blank line, and off the line, keys with Alt do n
   expect screen_after("e12 4\x1be") == screen_after("e")
   expect screen_after("e12 4\x1be\r") == screen_after("")
   expect screen_after("\x1be") == screen_after("")
-  expect outcome_of([" 2\x1b{each("q", "c", "1", "\x7f", "\r")}"]) == outcome_of([" 2"])
+  riding = state_after(" 2")
+  expect outcome_of(riding, ["\x1b{each("q", "c", "1", "\x7f", "\r")}"]) == outcome_of(riding, [])
 }
 
 const all_keys = "hjklr ctu.,npoOe?0123456789\r\x1b\x7f"
