@@ -27,12 +27,17 @@
     any of them, and see lemonade wherever there is some.
 14. Quitting and starting again changes nothing: my park is as I left it, and every rule holds as if I'd
     played straight on.
-15. If the game is killed at any moment, the save stays whole, and lacks at most the last second's play.
+15. If the game is killed at any moment, the save stays whole, and lacks at most the last second of play.
+    Ctrl-Z needn't save first, and time spent suspended doesn't count.
 16. A file that's refused is never changed, and no file crashes the game.
 17. A typed order that's taken is exactly the one that I typed, cup for cup. It plays as any other order
     does, with tips, undo, stars, filled specials and saving.
 18. Until an order is taken, typing changes nothing in my park.
 19. A paste never joins two numbers into one, and a canceled line is never taken.
+20. Whatever happens to my save's file or folder, the game never crashes or hangs, and my play is either saved
+    or I'm told that it isn't.
+21. The game never writes over something that it didn't read or write, and never writes a save that it would
+    refuse.
 
 ## Other rules
 - Dividers can be changed at any turn, and that takes the ride back to the station.
@@ -40,7 +45,8 @@
 - A divider can't plug a gap in the outer wall.
 - Only the cups count. Spilling, leaving lemonade elsewhere and having dividers to spare are all allowed.
 - A side that has filled to its brim is no longer a way down, and the deal starts again from the left.
-  Until then it's dealt its share, even if enough to fill it is already on its way.
+  Until then it's dealt its share, even if enough to fill it is already on its way. So an overflow may
+  split 5 and 7.
 - A pocket's odd units rest in its leftmost squares, though its surface is drawn flat, all the way across.
 - The log shows only the turns that have been reached with the present dividers.
 - A key that's pressed during a turn's animation finishes that turn first, and then acts.
@@ -81,12 +87,12 @@
 - The game doesn't start if its file can't be read, its folder can't be made, it's damaged or it's in use.
   It says why in one line that names the file. Nor does it start with no HOME and neither option.
 - A folder can't be made where a link leads nowhere, as to a drive that's unplugged. The game then makes no
-  file or folder.
+  file or folder. But a folder that's there and empty, even a drive's mount point, opens a fresh park.
 - A save is damaged if it's empty, cut short, altered or not a save, or if it holds what the rules forbid,
   even in an undo step. That includes steps that no keys could have left. Its stars and filled specials are
   taken at its word, since undo can remove every trace of how they were earned.
 - A file of more than 16,000,000 bytes is damaged too, and is refused at once. During play it's left alone,
-  and saving fails. So it does for a park that's too large for that limit, which keeps its last good save.
+  and saving fails. A park that's too large for that limit isn't saved either, and keeps its last good save.
 - If saving fails, I can play on, even in a folder that was read-only from the start. "Not saved" shows
   until a save works, which is tried again at each change and on quitting.
 - If something else puts other contents in the file while I play, they're left alone, and saving fails. If

@@ -66,7 +66,8 @@ The game won't start if the file can't be read, is damaged, or is in use by anot
 can't be made or is a link to a drive that's away. It says why, leaves the file as it is and exits with 1.
 
 An empty file beside the save, whose name ends in `.lock`, is how games tell that it's in use. It's harmless
-once they've ended.
+once they've ended. A game that can't have that lock, as in a read-only folder, plays on without it. A second
+game can then start, and whichever saves second shows "Not saved".
 
 If saving fails, the panel shows "Not saved", and you can play on. It's tried again at each change and when
 you quit. If that last try fails, the game says so and exits with 1. Whatever has taken the file's place is
@@ -141,8 +142,8 @@ A *stop* is the tank at rest, in the station or after a turn. A *layout* is a se
 - In that game, even in its undo steps, no divider is on a wall or on another, there aren't more than its
   order comes with, and no turn is past the end.
 - Opening a file only reads, makes folders and takes the lock. No save is written unless opening succeeded.
-- No save of more than 16,000,000 bytes is written. That a larger file is refused, and that one of just that
-  size opens, is only tested.
+- No save of more than 16,000,000 bytes is written. That a larger file is refused, and that a save within the
+  limit is written and opens, is only tested.
 - The rest of a restart is only tested: that your latest play reaches the file, and that the next game reads
   that file and accepts it.
 
@@ -160,6 +161,7 @@ A *stop* is the tank at rest, in the station or after a turn. A *layout* is a se
   that take all of a ride's dividers. If you change a ride, that script says how to write the list again.
 - That every special can be typed, and that an order which can't be filled, or needs fewer dividers, is
   refused with a message. Typed orders are looked up in that same list.
+- That a paste keeps its numbers apart, whatever is between them.
 - That `o` deals the unfilled specials first, and each ride's total.
 - That a park plays on after a restart as if you'd never left, tips included, on random keys.
 - That a damaged file is refused with no crash, including an order that the ride doesn't have, and undo steps
@@ -167,6 +169,11 @@ A *stop* is the tank at rest, in the station or after a turn. A *layout* is a se
 - When and where the file is written, the lock, and what a kill, a signal or a failing disk leaves. These run
   on a simulated machine. test/long_park.stet also times the built program's keys with 10,000 undo steps,
   starts a second game, and kills the first.
+- That whatever takes the file's place is left alone, and that saving works again after it has gone or a drive
+  has come back. src/mishaps.tests draws those at random. The file is looked at just before it's replaced, so
+  only something that arrives in the instant between could be lost.
+- That no file, or disk that has stopped answering, crashes or hangs the game. test/odd_files.stet,
+  test/full_park.stet and test/forged.stet give the built program a pipe, 64 GB and saves at the size limit.
 - Which divider or edge a tip picks when it has a choice, and its words and cursor on the screen.
 - The picture, with color and without, the animation and the log's rows.
 - The keys, which are played at random against a plain account of the game. test/run.stet wins a ride on
