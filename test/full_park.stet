@@ -30,8 +30,8 @@ fn is_draft_unfinished() -> Bool {
 }
 
 // Stops the game partway through a save, which only a park this large takes long enough for.
-fn stop_in_a_save(game: Sitting) {
-  for _ in 0..20 {
+fn stop_in_a_save(edit game: Sitting) {
+  for presses in 1..=20 {
     game.press("n")
     give_up_at = Clock.monotonic() + 2s
     while not is_draft_unfinished() and Clock.monotonic() < give_up_at { _ = tasks.sleep(1ms) }
@@ -39,6 +39,7 @@ fn stop_in_a_save(game: Sitting) {
     _ = tasks.sleep(100ms)
     if is_draft_unfinished() { return }
     _ = Exec.signal(game.child, :cont, group: false)
+    game.wait_for("[{presses % 9 + 1}]")
   }
 
   panic("no save was caught")
@@ -47,7 +48,7 @@ fn stop_in_a_save(game: Sitting) {
 fn put_pipe_during_a_save() {
   var game = sitting.start()
   game.wait_for("Put a Lid on It")
-  stop_in_a_save(game)
+  stop_in_a_save(edit game)
   io.remove("park")
   file_details.make_pipe("park", 0o600)
   _ = Exec.signal(game.child, :cont, group: false)
