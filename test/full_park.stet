@@ -25,6 +25,21 @@ fn most_rounds() -> Size {
   100_000 + (limit - small) / (larger - small)
 }
 
+// Undoes the latest step and takes it again, which leaves the park as it was.
+fn time_keys(edit game: Sitting) {
+  began = Clock.monotonic()
+  for _ in 0..20 {
+    game.press("u")
+    game.wait_for("Dividers left: 0")
+    game.press(" ")
+    game.wait_for("Dividers left: 1")
+  }
+
+  // A key takes a few milliseconds, so this leaves room for a busy machine.
+  each_key = (Clock.monotonic() - began) / 40
+  if each_key > 100ms { panic("a key took {each_key}") }
+}
+
 fn is_draft_unfinished() -> Bool {
   io.list(".").any(entry => file_trees.is_unfinished(entry.name) and entry.stat.size < limit / 2)
 }
@@ -75,6 +90,12 @@ fn main() {
   if io.read("park") != too_large { panic("a refused file was changed") }
 
   io.save("park", largest)
+  game = sitting.start()
+  game.wait_for("Dividers left: 1")
+  time_keys(edit game)
+  game.quit()
+  if io.read("park") != largest { panic("the park has changed") }
+
   game = sitting.start()
   game.wait_for("Put a Lid on It")
   game.press("  ")
