@@ -1,5 +1,6 @@
 // A Session runs the view with no terminal.
 import random
+import tasks
 import ./grid { Edge }
 import ./save
 import ./specials
@@ -867,4 +868,28 @@ fn tank_part(screen: Str) -> List<List<Char>> {
   screen.lines()[..picture.rows].map(line => {
     copy line.pad_end(min_columns).char_list()[..picture.columns]
   })
+}
+
+// On the first ride, it has placed a divider and picked it up again this many times.
+fn opened_after(rounds: Size) -> App {
+  var saved = state_after("  ").to_save()
+  round = copy saved.attempts[0].history
+  for _ in 1..rounds { saved.attempts[0].history.extend(round) }
+  App.from_save(saved, 1) else panic("it was refused")
+}
+
+fn position_after(park: App, key: Key) -> save.Position {
+  var draft = copy park
+  answer(edit draft, key)
+  draft.game().snapshot().position()
+}
+
+// Memory stands in for time, which would depend on the machine. The limit is 4 bytes for each step.
+test "no key copies a long park's undo steps" {
+  (short, long) = (opened_after(1), opened_after(100_000))
+  for code in 0..128 {
+    key = key_for(Char(u8(code)))
+    position = tasks.isolated(tasks.Limits { memory: 800_000 }, () => position_after(long, key))
+    expect position == position_after(short, key)
+  }
 }
