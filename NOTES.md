@@ -83,7 +83,7 @@
   specials and undo steps. It doesn't have the last key's message, a half-typed order, or whether the rules
   were showing.
 - A turn that's being animated is saved as finished, with whatever it earns.
-- Saving never makes a key lag, even with 10,000 undo steps.
+- Saving never makes a key lag, even with as many undo steps as a save can hold.
 - The game doesn't start if its file can't be read, its folder can't be made, it's damaged or it's in use.
   It says why in one line that names the file. Nor does it start with no HOME and neither option.
 - A folder can't be made where a link leads nowhere, as to a drive that's unplugged. The game then makes no

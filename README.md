@@ -174,6 +174,7 @@ A *stop* is the tank at rest, in the station or after a turn. A *layout* is a se
   only something that arrives in the instant between could be lost.
 - That no file, or disk that has stopped answering, crashes or hangs the game. test/odd_files.stet,
   test/full_park.stet and test/forged.stet give the built program a pipe, 64 GB and saves at the size limit.
+- That keys stay quick with as many undo steps as a save can hold. test/full_park.stet times them.
 - Which divider or edge a tip picks when it has a choice, and its words and cursor on the screen.
 - The picture, with color and without, the animation and the log's rows.
 - The keys, which are played at random against a plain account of the game. test/run.stet wins a ride on
@@ -195,6 +196,7 @@ A *stop* is the tank at rest, in the station or after a turn. A *layout* is a se
 | course, puzzle, rides | A tank and its turns, its order, and the drawings of the nine rides |
 | specials | The layouts that new orders come from |
 | order_line | The line that an order is typed into |
+| stack | A stack that's cheap to copy, for the undo steps |
 | game, motion, app | The player's dividers, rewinding and tips, a turn in progress, and the interface's state with its undo |
 | save, save_file, autosave | What's kept and its bytes, the file and its lock, and the task that saves during play |
 | bitmap, picture, panel, view, main | The screen and the keys |

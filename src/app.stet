@@ -8,6 +8,7 @@ import ./puzzle { Puzzle }
 import ./rides { Ride }
 import ./save { Save, SavedAttempt }
 import ./specials
+import ./stack { Stack }
 
 // A ride, and the player's work on it.
 pub data Attempt {
@@ -15,15 +16,15 @@ pub data Attempt {
   game: Game,
   was_won: Bool = false,
   filled_specials: Set<List<Size>> = Set(),
-  // The game as it was just before each step, oldest first. They're frozen because term_ui copies
-  // the state for every key and frame.
-  history: List<Frozen<Snapshot>> = [],
+  // The game as it was just before each step. It isn't a List, since term_ui copies the state for
+  // every key and frame.
+  history: Stack<Snapshot> = Stack.new(),
 }
 
 // Changes the game. If that changes the dividers or the order, it's a step that can be undone.
 fn Attempt.change_to(edit self, take next: Game) {
   if next.dividers != @game.dividers or next.puzzle.order != @game.puzzle.order {
-    @history.push(Frozen.of(@game.snapshot()))
+    @history.push(@game.snapshot())
   }
 
   @game = next
@@ -50,13 +51,10 @@ pub spec fn Attempt.has_filled_special(self, order: List<Size>) -> Bool {
 // If the dividers or the order have changed, the earlier game has been added to the history. If
 // not, the history is as it was.
 spec fn Attempt.remembers(self, earlier: Attempt) -> Bool {
-  steps = earlier.history.size
   if @game.dividers == earlier.game.dividers and @game.puzzle.order == earlier.game.puzzle.order {
     identical(@history, earlier.history)
   } else {
-    @history.size == steps + 1
-      and identical(@history[..steps], earlier.history[..])
-      and identical(@history[steps].value, earlier.game.snapshot())
+    identical(@history.items(), earlier.history.items() + [earlier.game.snapshot()])
   }
 }
 
@@ -68,8 +66,8 @@ spec fn Attempt.is_kept_in(self, saved: SavedAttempt) -> Bool {
     and @game.dividers == saved.present.dividers
     and @game.turn == saved.present.turn
     and @game.furthest_turn == saved.present.furthest_turn
-    and @history.size == saved.history.size
-    and every at, step in @history { step.value.is_at(saved.history[at]) }
+    and @history.items().size == saved.history.size
+    and every at, step in @history.items() { step.is_at(saved.history[at]) }
 }
 
 fn Attempt.to_saved(self) -> SavedAttempt {
@@ -78,7 +76,7 @@ fn Attempt.to_saved(self) -> SavedAttempt {
   SavedAttempt {
     was_won: @was_won,
     filled_specials: @filled_specials,
-    history: @history.map(step => step.value.position()),
+    history: @history.to_list().map(step => step.position()),
     present: @game.snapshot().position(),
   }
 }
@@ -101,9 +99,12 @@ fn Attempt.from_saved(saved: SavedAttempt, take ride: Ride) -> Attempt? {
     }
   }
 
-  var history = List<Frozen<Snapshot>>()
-  for position in saved.history {
-    history.push(Frozen.of(try Snapshot.from_position(position, puzzles)))
+  var history = Stack.new<Snapshot>()
+  for done, position in saved.history {
+    invariant history.items().size == done
+    invariant every at, step in history.items() { step.is_at(saved.history[at]) }
+
+    history.push(try Snapshot.from_position(position, puzzles))
   }
 
   game = (try Snapshot.from_position(saved.present, puzzles)).restored()
@@ -332,10 +333,10 @@ pub fn App.clear_dividers(edit self) {
 pub fn App.undo(edit self) {
   claim @cursor == old @cursor and @current == old @current
   claim every at, before in old @attempts {
-    steps = before.history.size
+    steps = before.history.items().size
     if at == @current and steps > 0 {
-      identical(@attempts[at].game, before.history[steps - 1].value.restored())
-        and identical(@attempts[at].history[..], before.history[..steps - 1])
+      identical(@attempts[at].game, before.history.items()[steps - 1].restored())
+        and identical(@attempts[at].history.items()[..], before.history.items()[..steps - 1])
     } else {
       identical(@attempts[at], before)
     }
@@ -343,7 +344,7 @@ pub fn App.undo(edit self) {
 
   edit attempt = @attempts[@current]
   if attempt.history.pop() is some(earlier) {
-    attempt.game = earlier.value.restored()
+    attempt.game = earlier.restored()
   } else {
     @notice = "Nothing to undo."
   }
