@@ -101,6 +101,7 @@ fn Attempt.from_saved(saved: SavedAttempt, take ride: Ride) -> Attempt? {
 
   var history = Stack.new<Snapshot>()
   for done, position in saved.history {
+    // So far, it has one step for each saved position.
     invariant history.items().size == done
     invariant every at, step in history.items() { step.is_at(saved.history[at]) }
 

@@ -96,6 +96,7 @@ proof fn amount_is_bounded(flow: Flow, walls: Set<Edge>, square: Square) {
     flow.is_trapped(walls, square)
   }
 
+  // Lemonade that isn't in a flooded square is a share of some pocket, which it can't leave.
   prove flow.can_reach(walls, square, square)
 
   if not flow.flooded.has(square)
