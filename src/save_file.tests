@@ -1,60 +1,13 @@
 // These tests run the real main on a simulated machine, with its own disk and terminals.
 import codec
 import system
-import extra/tui
 import server/scenarios {
-  HostProcess, main_host, read_file_bytes, set_disk_fault, start_command, wait, write_file,
+  main_host, read_file_bytes, set_disk_fault, start_command, wait, write_file,
 }
-import ./main as program
+import ./tests/machine {
+  expect_refused, file, on_machine, press, quit, screen, sitting, start, two_rides,
+}
 import ./view
-
-const file: Str = "games/mine/park"
-
-fn on_machine(scene: fn()) {
-  scenarios.run(program.main, autostart: false, settings: ["HOME=/home/ann"], scene)
-}
-
-fn screen(game: HostProcess) -> Text {
-  var pane = tui.Pane.new(80, 24, 0)
-  _ = pane.push(game.terminal_output().bytes)
-  pane.frame(0).text()
-}
-
-fn start(arguments: Str = "--save games/mine/park") -> HostProcess {
-  game = start_command(arguments, has_terminal: true)
-  expect scenarios.becomes_true(1s, () => screen(game).contains("Specials filled"))
-  game
-}
-
-// Types the keys, and returns the screen after them.
-fn press(game: HostProcess, keys: Str) -> Text {
-  game.type_text(keys)
-  wait(50ms)
-  screen(game)
-}
-
-fn quit(game: HostProcess, key: Str = "q") -> Int? {
-  game.type_text(key)
-  game.wait_for_exit(10s)
-}
-
-// Plays a whole sitting, and returns its last screen.
-fn sitting(keys: Str, arguments: Str = "--save games/mine/park") -> Text {
-  game = start(arguments)
-  last = press(game, keys)
-  expect quit(game) == 0
-  last
-}
-
-fn expect_refused(reason: Str, path: Str = file) {
-  before = read_file_bytes(path)
-  ended = scenarios.run_command("--save {path}")
-  expect ended.exit_code == 1 and ended.stdout == "" and ended.stderr.lines().size == 1
-  expect ended.stderr.contains(reason) and ended.stderr.contains(path)
-  expect read_file_bytes(path) == before
-}
-
-const two_rides = "lllj 4pt t t 5,,"
 
 test "the game opens where it was left, with its undo steps" with scenarios {
   on_machine(() => {
@@ -108,51 +61,6 @@ test "a typed order is saved, and goes on like any other" with scenarios {
     expect view.order_row(press(game, "uuuu")) == "7 5 4"
     expect press(game, "u").contains("Nothing to undo.")
     expect quit(game) == 0 and sitting("").contains("Specials filled: 1 of 76")
-  })
-}
-
-test "Ctrl-C quits from the order line, and what was half typed isn't saved" with scenarios {
-  on_machine(() => {
-    game = start()
-    fresh = screen(game)
-    expect press(game, "e12 4").contains("Order: 12 4")
-    wait(each(0s, 1s))
-    expect quit(game, "\x03") == 130
-    again = screen(start())
-    expect again == fresh and view.order_row(again) == "8 8" and not again.contains("Order:")
-  })
-}
-
-test "Esc cancels the line when the next key comes with it" with scenarios {
-  on_machine(() => {
-    game = start()
-    _ = press(game, "e12 ")
-    closed = press(game, "\x1bn")
-    expect not closed.contains("Order:") and closed.contains("[2]")
-    first_ride = press(game, "4\rp")
-    expect view.order_row(first_ride) == "8 8" and first_ride.contains("▸ 0")
-
-    _ = press(game, "e12 4\x1b\r")
-    wait(3s)
-    expect view.order_row(screen(game)) == "8 8" and screen(game).contains("▸ 1")
-    _ = press(game, "e")
-    expect quit(game, "\x1b\x03") == 130
-  })
-}
-
-test "Ctrl-L redraws and Ctrl-Z suspends, however soon after Esc on the line" with scenarios {
-  on_machine(() => {
-    (key, effect) = each(("\x0c", "\x1b[2J"), ("\x1a", "\x1b[?1049l"))
-    game = start()
-    fresh = screen(game)
-    _ = press(game, "e12 4")
-    before = game.terminal_output().count(effect)
-    game.type_text("\x1b")
-    wait(each(100ms, 0s))
-    _ = press(game, key)
-    expect game.terminal_output().count(effect) > before
-    game.signal(:cont)
-    expect scenarios.becomes_true(1s, () => screen(game) == fresh) and quit(game) == 0
   })
 }
 
@@ -220,34 +128,6 @@ test "a file that can't be read, or whose folder can't be made, is refused" with
     expect_refused("folder", "{file}/inner/park")
     main_host().edit_disk(disk => disk.denied = [file])
     expect_refused("denied")
-  })
-}
-
-test "the save is under the home folder, and removing it starts over" with scenarios {
-  on_machine(() => {
-    fresh = sitting("", "")
-    left = sitting(two_rides, "")
-    expect sitting("", "") == left
-    scenarios.remove_file("/home/ann/.local/share/lemonade/save")
-    expect sitting("", "") == fresh
-  })
-}
-
-test "--no-save reads and writes nothing" with scenarios {
-  on_machine(() => {
-    write_file("/home/ann/.local/share/lemonade/save", "hello")
-    before = main_host().edit_disk(disk => copy disk.files)
-    expect sitting("lllj 4", "--no-save").contains("[★]")
-    expect main_host().edit_disk(disk => copy disk.files) == before
-  })
-}
-
-test "the help gives both options, which can't be used together" with scenarios {
-  on_machine(() => {
-    help = scenarios.run_command("--help").stdout
-    expect help.contains("--save FILE") and help.contains("--no-save")
-    expect scenarios.run_command("--save {file} --no-save").exit_code == 2
-    expect read_file_bytes(file) is none
   })
 }
 

@@ -1,0 +1,49 @@
+// Esc, Ctrl-C, Ctrl-L and Ctrl-Z, which only the whole program can show.
+import server/scenarios { wait }
+import /src/view
+import ./machine { on_machine, press, quit, screen, start }
+
+test "Ctrl-C quits from the order line, and what was half typed isn't saved" with scenarios {
+  on_machine(() => {
+    game = start()
+    fresh = screen(game)
+    expect press(game, "e12 4").contains("Order: 12 4")
+    wait(each(0s, 1s))
+    expect quit(game, "\x03") == 130
+    again = screen(start())
+    expect again == fresh and view.order_row(again) == "8 8" and not again.contains("Order:")
+  })
+}
+
+test "Esc cancels the line when the next key comes with it" with scenarios {
+  on_machine(() => {
+    game = start()
+    _ = press(game, "e12 ")
+    closed = press(game, "\x1bn")
+    expect not closed.contains("Order:") and closed.contains("[2]")
+    first_ride = press(game, "4\rp")
+    expect view.order_row(first_ride) == "8 8" and first_ride.contains("▸ 0")
+
+    _ = press(game, "e12 4\x1b\r")
+    wait(3s)
+    expect view.order_row(screen(game)) == "8 8" and screen(game).contains("▸ 1")
+    _ = press(game, "e")
+    expect quit(game, "\x1b\x03") == 130
+  })
+}
+
+test "Ctrl-L redraws and Ctrl-Z suspends, however soon after Esc on the line" with scenarios {
+  on_machine(() => {
+    (key, effect) = each(("\x0c", "\x1b[2J"), ("\x1a", "\x1b[?1049l"))
+    game = start()
+    fresh = screen(game)
+    _ = press(game, "e12 4")
+    before = game.terminal_output().count(effect)
+    game.type_text("\x1b")
+    wait(each(100ms, 0s))
+    _ = press(game, key)
+    expect game.terminal_output().count(effect) > before
+    game.signal(:cont)
+    expect scenarios.becomes_true(1s, () => screen(game) == fresh) and quit(game) == 0
+  })
+}
