@@ -1,7 +1,9 @@
 // Helpers for the tests that run the real main on a simulated machine, with its own disk and
 // terminals.
+import file_details
+import io
 import extra/tui
-import server/scenarios { HostProcess, read_file_bytes, start_command, wait }
+import server/scenarios { HostProcess, main_host, read_file_bytes, start_command, wait }
 import /src/main as program
 
 pub const file: Str = "games/mine/park"
@@ -51,3 +53,13 @@ pub fn expect_refused(reason: Str, path: Str = file) {
 }
 
 pub const two_rides = "lllj 4pt t t 5,,"
+
+pub fn rename(from: Path, to: Path) { main_host().run_function(() => io.rename(from, to)) }
+
+// The folder `link` leads to `drive`, and renaming that unplugs it.
+pub fn link_to_drive() {
+  main_host().run_function(() => {
+    io.make_folders("drive")
+    file_details.make_symlink("drive", at: "link")
+  })
+}
