@@ -170,7 +170,7 @@ A *stop* is the tank at rest, in the station or after a turn. A *layout* is a se
   on a simulated machine. test/long_park.stet also times the built program's keys with 10,000 undo steps,
   starts a second game, and kills the first.
 - That whatever takes the file's place is left alone, and that saving works again after it has gone or a drive
-  has come back. src/mishaps.tests draws those at random. The file is looked at just before it's replaced, so
+  has come back. src/save_file.tests draws those at random. The file is looked at just before it's replaced, so
   only something that arrives in the instant between could be lost.
 - That no file, or disk that has stopped answering, crashes or hangs the game. test/odd_files.stet,
   test/full_park.stet and test/forged.stet give the built program a pipe, 64 GB and saves at the size limit.

@@ -1,10 +1,6 @@
 // Draws things that can happen to the save during play, and checks each write against a plain
 // account of what's in the file's place.
-import file_details
-import io
 import system { FakeDisk }
-import ./app { App }
-import ./save_file
 
 with Fs, Disk, FileInfo, FileControl = FakeDisk.new()
 
@@ -42,11 +38,9 @@ fn Intruder.arrive(self) {
   }
 }
 
-fn expect_unsaved(edit file: save_file.SaveFile, contents: [u8]) {
-  expect file.write(contents) fails _
-}
+fn expect_unsaved(edit file: SaveFile, contents: [u8]) { expect file.write(contents) fails _ }
 
-fn Mishap.befall(self, edit file: save_file.SaveFile, contents: [u8]) {
+fn Mishap.befall(self, edit file: SaveFile, contents: [u8]) {
   match self {
     :nothing => {
       file.write(contents)
@@ -88,7 +82,7 @@ fn play_through(mishaps: [Mishap]) {
   file_details.make_pipe("pipe", 0o600)
   file_details.make_symlink("drive", at: "link")
   io.save(place, App.new(1).to_save().encode())
-  var (file, _) = save_file.open("link/save", "link", 1)
+  var (file, _) = open("link/save", "link", 1)
   for at, mishap in mishaps { mishap.befall(edit file, "park {at}") }
   Mishap.nothing.befall(edit file, "the last park")
 }
@@ -106,7 +100,7 @@ test "whatever takes the file's place is left alone, and the write fails" {
 }
 
 test "a park of 16,000,000 bytes is written, and a larger one leaves the last good save" {
-  var (file, _) = save_file.open(place, "drive", 1)
+  var (file, _) = open(place, "drive", 1)
   largest = List.filled(16_000_000, u8(1))
   file.write("small")
   expect_unsaved(edit file, largest + [1])
