@@ -57,6 +57,20 @@ test "a wrong ending says what's wrong with each cup" {
   expect screen_after("4").contains("A is 8 over, B is 8 short.")
 }
 
+test "a wrong ending leaves out the cup that's right" {
+  expect screen_after("nnnn4").contains(" A is 8 short, B is 4 short. Press 0 to go back.")
+}
+
+test "the log shows an overflow that split unevenly when one side filled" {
+  screen = screen_after("nnnnnlll j j 1")
+  expect screen.contains("▸ 1 ↻      0   5    11") and screen.contains("16 in tank + 0 spilled")
+}
+
+test "the cursor stops at the right wall, and rotating it twice there moves it in" {
+  expect screen_after(each("llllllj 4", "lllrrlj 4")).contains("Order filled")
+  expect state_after("lllrr").cursor == state_after("ll").cursor
+}
+
 test "rewinding shows what escaped on that turn" {
   screen = screen_after("n4,,")
   expect screen.contains("▸ 2 ↻      0     0   -32")
@@ -602,13 +616,20 @@ test "e finishes a turn that's in motion, and the line outlasts a terminal that'
   expect render(edit session, edit state) == before
 }
 
-fn pasted(text: Str) -> Text { "\x1b[200~{text}\x1b[201~" }
+pub fn pasted(text: Str) -> Text { "\x1b[200~{text}\x1b[201~" }
 
 test "a paste goes into an open line as digits and spaces, and does nothing else" {
   expect screen_after("e4{pasted("q 12\r")}") == screen_after("e4  12 ")
   expect order_row(screen_after("e{pasted("Cup A = 4, Cup B = 12")}\r")) == "4 12"
   expect screen_after("e{pasted("1".repeat(100_000))}") == screen_after("e{"1".repeat(20)}")
   expect screen_after(pasted("e4 12\r")) == screen_after("")
+}
+
+test "a pasted digit goes on from a typed one, and words in a paste only part its numbers" {
+  keys = "ne8\re1{pasted("2")}\r"
+  expect order_row(screen_after(keys)) == "12"
+  sentence = pasted("Cup A wants 2, B wants 16, C wants 2")
+  expect order_row(screen_after("{keys}ne{sentence}\r")) == "2 16 2"
 }
 
 test "a tab, comma, line break or no-break space in a paste parts two amounts" {

@@ -1,7 +1,7 @@
 // Esc, Ctrl-C, Ctrl-L and Ctrl-Z, which only the whole program can show.
 import server/scenarios { wait }
 import /src/view
-import ./machine { on_machine, press, quit, screen, start }
+import ./machine { on_machine, press, quit, screen, sitting, start }
 
 test "Ctrl-C quits from the order line, and what was half typed isn't saved" with scenarios {
   on_machine(() => {
@@ -45,5 +45,32 @@ test "Ctrl-L redraws and Ctrl-Z suspends, however soon after Esc on the line" wi
     expect game.terminal_output().count(effect) > before
     game.signal(:cont)
     expect scenarios.becomes_true(1s, () => screen(game) == fresh) and quit(game) == 0
+  })
+}
+
+test "a terminal that's too small keeps a paste and Esc from the line, and q quits" with scenarios {
+  on_machine(() => {
+    game = start()
+    typing = press(game, "e4")
+    game.resize(70, 24)
+    expect press(game, "").contains("Make the terminal")
+    _ = press(game, view.pasted(" 12"))
+    _ = press(game, "\x1bn")
+    game.resize(80, 24)
+    expect press(game, "") == typing and typing.contains("Order: 4_")
+
+    game.resize(70, 24)
+    expect press(game, "").contains("Make the terminal") and quit(game) == 0
+    expect view.order_row(sitting("")) == "8 8"
+  })
+}
+
+test "the rules outlast a paste and a key with Esc, and Ctrl-C quits from them" with scenarios {
+  on_machine(() => {
+    game = start()
+    rules = press(game, "?")
+    _ = press(game, view.pasted("q"))
+    expect press(game, "\x1bn") == rules and rules.contains("How to play")
+    expect quit(game, "\x03") == 130
   })
 }

@@ -177,3 +177,19 @@ test "whichever name stops answering, and whenever, the game goes on or says why
     expect quit(game) == 0 and sitting("") == left
   })
 }
+
+test "Ctrl-C and SIGTERM say that nothing was saved over another's contents" with scenarios {
+  on_machine(() => {
+    game = start()
+    _ = press(game, "lllj 4")
+    wait(1s)
+    write_file(file, "hello")
+    expect press(game, "n").contains("Not saved")
+
+    is_signaled = each(false, true)
+    if is_signaled { game.signal(:term) } else { game.type_text("\x03") }
+    expect game.wait_for_exit(10s) == if is_signaled { 128 + 15 } else { 1 }
+    expect game.terminal_output().contains("your progress was not saved")
+    expect scenarios.read_file(file) == "hello"
+  })
+}

@@ -1,5 +1,6 @@
 // What the next game opens with, however the last one ended.
 import codec
+import sha256
 import server/scenarios { read_file_bytes, set_disk_fault, wait, write_file }
 import /src/save
 import /src/view
@@ -136,5 +137,22 @@ test "while keys keep coming, the save is never a second behind" with scenarios 
       saved = save.decode(read_file_bytes(file) else []) else panic("the save isn't whole")
       expect saved.attempts[0].history.size > steps - 15
     }
+  })
+}
+
+test "a park is saved in just these bytes, and opens with its undo steps" with scenarios {
+  on_machine(() => {
+    _ = sitting("lllj 4ne8\rt 4pe4 12\r2")
+    contents = read_file_bytes(file) else panic("it wasn't saved")
+    expect contents.size == 295
+    expect codec.hex(sha256.sha256(contents))
+      == "3203a20f5d8020304f787b5ea97d810e66631d974c4d84625e6aacdde23aa4f4"
+
+    game = start()
+    again = screen(game)
+    expect again.contains("[★]") and again.contains("▸ 2") and view.order_row(again) == "4 12"
+    undone = press(game, "u")
+    expect undone.contains("▸ 4") and view.order_row(undone) == "8 8"
+    expect undone.contains("Order filled!")
   })
 }
