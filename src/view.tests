@@ -1,7 +1,10 @@
 // A Session runs the view with no terminal.
 import random
 import tasks
+import extra/tui { Key }
+import ./autosave { Autosave }
 import ./grid { Edge }
+import ./keyboard { answer, press }
 import ./save
 import ./specials
 
