@@ -127,8 +127,8 @@ pub type App {
   pub is_showing_rules: Bool = false,
   // The order that's being typed, if the line is open.
   pub order_line: OrderLine? = none,
-  // The view has quit for Ctrl-C, and not for q.
-  pub is_interrupted: Bool = false,
+  // The player has left with q. Any other way out, such as Ctrl-C, is an interruption.
+  pub has_quit: Bool = false,
   rng: random.Rng,
 }
   claim @current < @attempts.size
@@ -206,6 +206,9 @@ pub fn App.from_save(saved: Save, seed: u64) -> App? {
 pub fn App.attempt(self) -> read Attempt { @attempts[@current] }
 
 pub fn App.game(self) -> read Game { @attempts[@current].game }
+
+// The keys go to the board, since neither the rules nor the order line is open.
+pub fn App.is_on_board(self) -> Bool { not @is_showing_rules and @order_line is none }
 
 // Goes this many rides along, wrapping around at either end.
 pub fn App.change_ride(edit self, by: Int) { @current = (@current + by).floor_mod(@attempts.size) }

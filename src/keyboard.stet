@@ -1,30 +1,55 @@
-// What each key does.
+// What each key does. `handle` reads an event from the terminal as a key, and `press` gives that
+// key to the board, the rules or the order line, whichever has the keyboard.
 import extra/term_ui as ui
-import extra/tui { Event, Key, Mods }
+import extra/tui { Event, Key }
 import ./app { App }
 import ./autosave { Autosave }
 import ./order_line { OrderLine }
 
-// Takes the keys, but leaves the likes of Ctrl-C and Ctrl-Z to term_ui.
-pub fn on_key(handle: fn(Key)) {
-  ui.intercept_keys(event => {
-    match event {
-      :key(key, :plain) => handle(key)
-      :key(:char('h'), :ctrl) => handle(:backspace)  // This is how some terminals send it.
-      else => return false
-    }
+// Returns false to leave the event to term_ui, which is how Ctrl-C, Ctrl-L and Ctrl-Z work.
+pub fn handle(edit state: App, event: Event) -> Bool {
+  // A paste never changes the park.
+  claim event is :key(..) or state.has_park_of(old state)
 
-    true
-  })
+  // Esc and a quick key arrive as that key with Alt. That cancels the order line, and the key then
+  // does its usual job. Off the line, it does nothing.
+  has_escape = event is :key(_, mods) and mods.has_alt
+  if has_escape {
+    if state.order_line is none { return false }
+    press(edit state, :escape)
+  }
+
+  match event {
+    :key(:char('q'), :plain | :alt) if state.is_on_board() => quit(edit state)
+    :key(key, :plain | :alt) => press_and_save(edit state, key)
+    // This is how some terminals send Backspace.
+    :key(:char('h'), :ctrl | :ctrl_alt) => press_and_save(edit state, :backspace)
+    // term_ui doesn't know its own keys when they come with Esc.
+    :key(:char('c'), :ctrl_alt) => ui.quit()
+    :key(:char('l'), :ctrl_alt) => ui.repaint()
+    :key(:char('z'), :ctrl_alt) => ui.hand_over()
+    :paste(text) => if edit state.order_line is some(line) { line.paste(text) }
+    else => return has_escape
+  }
+
+  true
 }
 
-pub fn answer(edit state: App, key: Key) {
-  if key is :char('q') and not state.is_showing_rules and state.order_line is none {
-    ui.quit()
-  } else {
-    press(edit state, key)
-    Autosave.offer(state)
-  }
+// This takes `handle`'s place while there's no room for the board.
+pub fn handle_only_q(edit state: App, event: Event) -> Bool {
+  if event is not :key(:char('q'), :plain) { return false }
+  quit(edit state)
+  true
+}
+
+fn quit(edit state: App) {
+  state.has_quit = true
+  ui.quit()
+}
+
+fn press_and_save(edit state: App, key: Key) {
+  press(edit state, key)
+  Autosave.offer(state)
 }
 
 pub fn press(edit state: App, key: Key) {
@@ -45,13 +70,16 @@ pub fn press(edit state: App, key: Key) {
 
   state.notice.clear()
   state.finish_motion()
-  if state.is_showing_rules {
+  if state.is_on_board() {
+    press_on_board(edit state, key)
+  } else if state.is_showing_rules {
     state.is_showing_rules = false
-    return
+  } else {
+    press_on_order_line(edit state, key)
   }
+}
 
-  if state.order_line is not none { return press_on_order_line(edit state, key) }
-
+fn press_on_board(edit state: App, key: Key) {
   match key {
     :up | :char('k') => state.move_cursor(:top)
     :down | :char('j') => state.move_cursor(:bottom)
@@ -83,39 +111,6 @@ fn press_on_order_line(edit state: App, key: Key) {
     :backspace => line.rub_out()
     :enter => state.take_typed_order()
     :escape => state.order_line = none
-    else => {}
-  }
-}
-
-// Takes what's meant for the line but doesn't arrive as a plain key, and returns whether it did.
-pub fn offer_to_order_line(edit state: App, event: Event) -> Bool {
-  claim state.has_park_of(old state) or (event is :key(_, mods) and mods.has_alt)
-
-  edit line = state.order_line else return false
-  match event {
-    :paste(text) => line.paste(text)
-    // This is how Esc and a quick key arrive.
-    :key(key, mods) if mods.has_alt => {
-      press(edit state, :escape)
-      answer_without_alt(edit state, key, mods)
-    }
-    else => return false
-  }
-
-  true
-}
-
-// term_ui doesn't know its own keys when they come with Alt, so their jobs are done here too.
-fn answer_without_alt(edit state: App, key: Key, mods: Mods) {
-  match (key, mods) {
-    (_, :alt) => answer(edit state, key)
-    (:char('h'), :ctrl_alt) => answer(edit state, :backspace)
-    (:char('l'), :ctrl_alt) => ui.repaint()
-    (:char('z'), :ctrl_alt) => ui.hand_over()
-    (:char('c'), :ctrl_alt) => {
-      state.is_interrupted = true
-      ui.quit()
-    }
     else => {}
   }
 }

@@ -35,8 +35,8 @@ claim before file_changes.Snapshot.replace_if_unchanged(_, _, data) { data.size 
 const time_to_stop = 5s
 
 // Takes over the terminal, runs the view until it ends, and then puts the terminal back.
-fn run_on_screen(edit app: App) -> ui.Ending {
-  (ending, received) = terminal.full_screen(time_to_stop, screen => with ScreenIo = screen.io() {
+fn run_on_screen(edit app: App) {
+  (_, received) = terminal.full_screen(time_to_stop, screen => with ScreenIo = screen.io() {
     has_color = ScreenIo.palette() is not :plain | :no_color
     ui.run_with_hand_over(
       edit app,
@@ -51,19 +51,14 @@ fn run_on_screen(edit app: App) -> ui.Ending {
 
   // If a signal stopped the program, it exits by that signal once main has returned.
   if received is some(signal) { Signals.exit_with_signal(signal) }
-  if app.is_interrupted { :interrupted } else { ending }
 }
 
 // Returns the exit code.
 fn play(edit app: App) -> u8 {
-  ending = run_on_screen(edit app) catch e {
-    return io.report(1, "lemonade: can't use the terminal: {e}")
-  }
+  run_on_screen(edit app) catch e { return io.report(1, "lemonade: can't use the terminal: {e}") }
 
-  match ending {
-    :quit => 0
-    :interrupted => 130  // as a shell reports Ctrl-C
-  }
+  // 130 is how a shell reports Ctrl-C.
+  if app.has_quit { 0 } else { 130 }
 }
 
 fn play_saved(path: Path, folder: Path, seed: u64) -> u8 {

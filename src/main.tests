@@ -27,6 +27,15 @@ test "Ctrl-C isn't a success" {
   expect main() == 130
 }
 
+test "q is a success just after Esc, and in a terminal that's too small" {
+  run_as_written()
+  is_small = each(false, true)
+  if is_small { Terminal.columns = 70 }
+  Stdin.after(1s, "e")
+  Stdin.after(2s, if is_small { "q" } else { "\x1bq" })
+  expect main() == 0 and Stdout.out.contains("Corkscrew") != is_small
+}
+
 test "the terminal is put back after SIGTERM" {
   run_as_written()  // If the signal were lost, the program would rightly keep running.
   Signals.after(1s, :term)

@@ -48,7 +48,7 @@ pub fn show(edit state: App, has_color: Bool) {
     if columns < min_columns or rows < min_rows {
       ui.text("Make the terminal at least {min_columns} by {min_rows}, or press q to quit.")
       panel.save_warning()
-      keyboard.on_key(key => if key is :char('q') { ui.quit() })
+      ui.intercept_keys(event => keyboard.handle_only_q(edit state, event))
     } else {
       ui.row(() => {
         ui.spacer()
@@ -60,8 +60,7 @@ pub fn show(edit state: App, has_color: Bool) {
         ui.dialog("rules", "How to play", width: :fixed(min_columns), () => rules_page())
       }
 
-      ui.intercept_keys(event => keyboard.offer_to_order_line(edit state, event))
-      keyboard.on_key(key => keyboard.answer(edit state, key))
+      ui.intercept_keys(event => keyboard.handle(edit state, event))
     }
   })
 

@@ -4,7 +4,7 @@ import tasks
 import extra/tui { Key }
 import ./autosave { Autosave }
 import ./grid { Edge }
-import ./keyboard { answer, press }
+import ./keyboard { press }
 import ./save
 import ./specials
 
@@ -904,7 +904,7 @@ fn opened_after(rounds: Size) -> App {
 
 fn position_after(park: App, key: Key) -> save.Position {
   var draft = copy park
-  answer(edit draft, key)
+  _ = keyboard.handle(edit draft, :key(key, :plain))
   draft.game().snapshot().position()
 }
 
