@@ -1,8 +1,8 @@
 import ./app { App }
-import ./view
+import ./tests/player { state_after }
 
 // The first ride has its star, a filled special and four undo steps.
-fn played() -> Save { view.state_after("lllj 4ot 4O2").to_save() }
+fn played() -> Save { state_after("lllj 4ot 4O2").to_save() }
 
 fn is_accepted(saved: Save) -> Bool { App.from_save(saved, 1) is not none }
 

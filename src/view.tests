@@ -1,4 +1,3 @@
-// A Session runs the view with no terminal.
 import random
 import tasks
 import extra/tui { Key }
@@ -7,21 +6,9 @@ import ./grid { Edge }
 import ./keyboard { press }
 import ./save
 import ./specials
-
-// From where the cursor starts, these put a divider where the first ride needs it.
-const first_solution = "lllj "
-
-fn render(edit session: ui.Session, edit state: App) -> Text {
-  session
-    .render((edit provider) => with ui.View = edit provider { show(edit state, has_color: true) })
-    .text()
-}
-
-// Returns the text on the screen after these keys are typed.
-fn screen_after(keys: Str) -> Text {
-  var state = App.new(1), session = ui.Session.new((80, 24))
-  session.send_keys(keys)
-  render(edit session, edit state)
+import ./tests/player {
+  first_solution, key_for, order_row, pasted, plain_keys, render, screen_after, settled,
+  state_after, steer_to,
 }
 
 test "the first screen shows the order, and hides the turns to come" {
@@ -189,28 +176,6 @@ test "the dividers survive what's typed while the terminal is too small" {
   expect render(edit session, edit state) == before
 }
 
-// Every key that a terminal can report with no modifier, leaving out text that isn't ASCII.
-fn plain_keys() -> List<Key> {
-  named: List<Key> = [
-    :enter,
-    :tab,
-    :backspace,
-    :escape,
-    :up,
-    :down,
-    :left,
-    :right,
-    :home,
-    :end,
-    :page_up,
-    :page_down,
-    :insert,
-    :delete,
-    :function(1),
-  ]
-  named + List.filled_by(95, at => Key.char(Char(u8(' ' + at))))
-}
-
 type Cover = rules | size_warning | size_warning_over_rules
 
 test "while the board is covered, a key does only what the cover says" {
@@ -229,20 +194,6 @@ test "while the board is covered, a key does only what the cover says" {
     expect after.is_showing_rules == (cover is :size_warning_over_rules)
     expect after.attempts == state.attempts and after.current == state.current
     expect after.cursor == state.cursor and after.motion is none
-  }
-}
-
-// Steers the cursor to an edge while the tank is upright.
-fn steer_to(edit state: App, edge: Edge) {
-  if state.cursor.is_flat() != edge.is_flat() { press(edit state, :char('r')) }
-  for _ in 0..5 {
-    if state.cursor.x != edge.x {
-      press(edit state, if state.cursor.x < edge.x { :right } else { :left })
-    }
-
-    if state.cursor.y != edge.y {
-      press(edit state, if state.cursor.y < edge.y { :down } else { :up })
-    }
   }
 }
 
@@ -274,22 +225,6 @@ test "following the tips wins" {
 
 const ride_tip = "Tip: your dividers are right. Ride to the end."
 const pick_up_tip = "Tip: pick up the divider at the cursor."
-
-pub fn state_after(keys: Str) -> App {
-  var state = App.new(1)
-  for key in keys.chars { press(edit state, key_for(key)) }
-  state
-}
-
-fn key_for(sent: Char) -> Key {
-  match sent {
-    '\r' => :enter
-    '\t' => :tab
-    '\x1b' => :escape
-    '\x7f' => :backspace
-    else => :char(sent)
-  }
-}
 
 test "a tip accepts a layout that wins, though it isn't the order's own" {
   expect screen_after("nnlj t").contains(ride_tip)
@@ -371,11 +306,6 @@ test "the second ride's new orders alternate between 4 and 8" {
 test "the new orders are all those that take every divider, but for the house order" {
   expect Set.of(orders_dealt(0, 60)) == Set.of([[0, 16], [4, 12], [12, 4]])
   expect Set.of(orders_dealt(5, 60)) == Set.of([[2, 0], [3, 0], [6, 0], [4, 8], [8, 2], [12, 4]])
-}
-
-pub fn order_row(screen: Str) -> Text {
-  row = screen.lines().first_where(line => line.contains("  order ")) else panic("there's no order")
-  (row.cut_text("  order ").1 else "").words().list().join(" ")
 }
 
 test "each ride shows how many specials it has, with nothing cut off" {
@@ -619,8 +549,6 @@ test "e finishes a turn that's in motion, and the line outlasts a terminal that'
   expect render(edit session, edit state) == before
 }
 
-pub fn pasted(text: Str) -> Text { "\x1b[200~{text}\x1b[201~" }
-
 test "a paste goes into an open line as digits and spaces, and does nothing else" {
   expect screen_after("e4{pasted("q 12\r")}") == screen_after("e4  12 ")
   expect order_row(screen_after("e{pasted("Cup A = 4, Cup B = 12")}\r")) == "4 12"
@@ -838,12 +766,6 @@ test "the keys play as a plain account of the rules does" (seed: u64) {
 
     expect state.order_line?.text == line
   }
-}
-
-// A turn that's in motion is left for the next key to finish, so the tests look at a copy.
-fn settled(take state: App) -> App {
-  state.finish_motion()
-  state
 }
 
 fn progress_of(attempt: app.Attempt) -> Progress {

@@ -1,7 +1,7 @@
 // Esc, Ctrl-C, Ctrl-L and Ctrl-Z, which only the whole program can show.
 import server/scenarios { wait }
-import /src/view
 import ./machine { on_machine, press, quit, screen, sitting, start }
+import ./player { order_row, pasted }
 
 test "Ctrl-C quits from the order line, and what was half typed isn't saved" with scenarios {
   on_machine(() => {
@@ -11,7 +11,7 @@ test "Ctrl-C quits from the order line, and what was half typed isn't saved" wit
     wait(each(0s, 1s))
     expect quit(game, "\x03") == 130
     again = screen(start())
-    expect again == fresh and view.order_row(again) == "8 8" and not again.contains("Order:")
+    expect again == fresh and order_row(again) == "8 8" and not again.contains("Order:")
   })
 }
 
@@ -22,11 +22,11 @@ test "Esc cancels the line when the next key comes with it" with scenarios {
     closed = press(game, "\x1bn")
     expect not closed.contains("Order:") and closed.contains("[2]")
     first_ride = press(game, "4\rp")
-    expect view.order_row(first_ride) == "8 8" and first_ride.contains("▸ 0")
+    expect order_row(first_ride) == "8 8" and first_ride.contains("▸ 0")
 
     _ = press(game, "e12 4\x1b\r")
     wait(3s)
-    expect view.order_row(screen(game)) == "8 8" and screen(game).contains("▸ 1")
+    expect order_row(screen(game)) == "8 8" and screen(game).contains("▸ 1")
     _ = press(game, "e")
     expect quit(game, "\x1b\x03") == 130
   })
@@ -54,14 +54,14 @@ test "a terminal that's too small keeps a paste and Esc from the line, and q qui
     typing = press(game, "e4")
     game.resize(70, 24)
     expect press(game, "").contains("Make the terminal")
-    _ = press(game, view.pasted(" 12"))
+    _ = press(game, pasted(" 12"))
     _ = press(game, "\x1bn")
     game.resize(80, 24)
     expect press(game, "") == typing and typing.contains("Order: 4_")
 
     game.resize(70, 24)
     expect press(game, "").contains("Make the terminal") and quit(game) == 0
-    expect view.order_row(sitting("")) == "8 8"
+    expect order_row(sitting("")) == "8 8"
   })
 }
 
@@ -69,7 +69,7 @@ test "the rules outlast a paste and a key with Esc, and Ctrl-C quits from them" 
   on_machine(() => {
     game = start()
     rules = press(game, "?")
-    _ = press(game, view.pasted("q"))
+    _ = press(game, pasted("q"))
     expect press(game, "\x1bn") == rules and rules.contains("How to play")
     expect quit(game, "\x03") == 130
   })

@@ -3,8 +3,8 @@ import codec
 import sha256
 import server/scenarios { read_file_bytes, set_disk_fault, wait, write_file }
 import /src/save
-import /src/view
 import ./machine { file, on_machine, press, quit, screen, sitting, start, two_rides }
+import ./player { order_row }
 
 test "the game opens where it was left, with its undo steps" with scenarios {
   on_machine(() => {
@@ -37,12 +37,12 @@ test "filled specials add up over several sittings" with scenarios {
       _ = sitting("ot 4")
       again = sitting("")
       expect again.contains("Specials filled: {count} of 3") and not again.contains("★")
-      rows.add(view.order_row(again))
+      rows.add(order_row(again))
     }
 
     expect rows == Set.of(["0 16 done", "4 12 done", "12 4 done"])
-    last = view.order_row(sitting(""))
-    next = view.order_row(sitting("o"))
+    last = order_row(sitting(""))
+    next = order_row(sitting("o"))
     expect rows.has(next) and next != last
   })
 }
@@ -51,11 +51,11 @@ test "a typed order is saved, and goes on like any other" with scenarios {
   on_machine(() => {
     _ = sitting("pe10 3 3\r")
     game = start()
-    expect screen(game).contains("[9]") and view.order_row(screen(game)) == "10 3 3"
+    expect screen(game).contains("[9]") and order_row(screen(game)) == "10 3 3"
     filled = press(game, "t t t 8")
     expect filled.contains("8 ↻     10   3   3    12")
     expect filled.contains("Specials filled: 1 of 76")
-    expect view.order_row(press(game, "uuuu")) == "7 5 4"
+    expect order_row(press(game, "uuuu")) == "7 5 4"
     expect press(game, "u").contains("Nothing to undo.")
     expect quit(game) == 0 and sitting("").contains("Specials filled: 1 of 76")
   })
@@ -74,7 +74,7 @@ test "a save from before orders could be typed still opens" with scenarios {
   on_machine(() => {
     write_file(file, codec.from_base64(earlier_save) else panic("it's base64"))
     opened = sitting("")
-    expect opened.contains("★ [2]") and view.order_row(opened) == "4 done"
+    expect opened.contains("★ [2]") and order_row(opened) == "4 done"
     expect sitting("e8\rt 4").contains("Specials filled: 2 of 2")
   })
 }
@@ -150,9 +150,9 @@ test "a park is saved in just these bytes, and opens with its undo steps" with s
 
     game = start()
     again = screen(game)
-    expect again.contains("[★]") and again.contains("▸ 2") and view.order_row(again) == "4 12"
+    expect again.contains("[★]") and again.contains("▸ 2") and order_row(again) == "4 12"
     undone = press(game, "u")
-    expect undone.contains("▸ 4") and view.order_row(undone) == "8 8"
+    expect undone.contains("▸ 4") and order_row(undone) == "8 8"
     expect undone.contains("Order filled!")
   })
 }
