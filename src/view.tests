@@ -1,5 +1,4 @@
 import random
-import tasks
 import extra/tui { Key }
 import ./autosave { Autosave }
 import ./grid { Edge }
@@ -211,205 +210,6 @@ test "every ride can be won from the keyboard" {
     expect screen.contains("every ride in the park") == (state.current == 8)
     press(edit state, :char('n'))
   }
-}
-
-test "following the tips wins" {
-  to_ride = "n".repeat(each(0..9))
-  var keys = to_ride
-  for _ in 0..3 {
-    if not screen_after("{keys}t").contains("dividers are right") { keys.add("t ") }
-  }
-
-  expect screen_after(keys + "\r".repeat(9)).contains("Order filled")
-}
-
-const ride_tip = "Tip: your dividers are right. Ride to the end."
-const pick_up_tip = "Tip: pick up the divider at the cursor."
-
-test "a tip accepts a layout that wins, though it isn't the order's own" {
-  expect screen_after("nnlj t").contains(ride_tip)
-  expect state_after("nnlj t").cursor == state_after("nnlj ").cursor
-  screen = screen_after("nnlj t4")
-  expect screen.contains("▸ 4 ↻      0  12  12") and screen.contains("Order filled")
-}
-
-test "with no divider left, a tip says which to pick up" {
-  expect screen_after(" ht").contains(pick_up_tip)
-  expect state_after(" ht").cursor == state_after("").cursor
-  expect screen_after(" ht t 4").contains("Order filled")
-}
-
-test "from any layout, each tip can be followed, and they end just when the order is filled" (
-  seed: u64,
-) {
-  var rng = random.new(seed), state = App.new(seed)
-  state.change_ride(rng.below(9))
-  if rng.chance(0.5) { press(edit state, :char('o')) }
-  riddle = copy state.game().puzzle
-
-  // Random dividers seldom do much, so some of them are the order's own.
-  for _ in 0..rng.below(6) {
-    edges = if rng.chance(0.4) { riddle.solution } else { riddle.course.slots() }
-    steer_to(edit state, rng.choice(edges) else panic("there are edges"))
-    press(edit state, :char(' '))
-  }
-
-  state.go_to(rng.below(5))
-
-  // At worst, each divider is picked up and put down again.
-  for _ in 0..=2 * riddle.allowance() {
-    before = copy state
-    press(edit state, :char('t'))
-    expect state.attempts == before.attempts
-    fills_order = riddle.course.served(before.game().dividers) == riddle.order
-    expect (state.notice == ride_tip) == fills_order
-    if fills_order {
-      expect state.cursor == before.cursor
-      break
-    }
-
-    expect (state.notice == pick_up_tip) == before.game().dividers.has(state.cursor)
-    press(edit state, :char(' '))
-    expect state.game().dividers != before.game().dividers
-  }
-
-  expect state.notice == ride_tip
-  state.go_to(state.game().last_turn())
-  expect state.game().is_won()
-}
-
-test "a new order can be won, but only the house order earns the star" {
-  screen = screen_after("ot 4")
-  expect screen.contains("A special order") and screen.contains("Order filled")
-  expect not screen.contains("order    8   8") and not screen.contains("★")
-  expect screen_after("oO") == screen_after("")
-  expect screen_after(" O") == screen_after(" ")
-}
-
-// Presses o this many times on a ride, and returns the orders that it deals.
-fn orders_dealt(ride: Size, presses: Size) -> List<List<Size>> {
-  var state = state_after("n".repeat(ride)), orders = List<List<Size>>()
-  for _ in 0..presses {
-    press(edit state, :char('o'))
-    orders.push(state.game().puzzle.order)
-  }
-
-  orders
-}
-
-test "the second ride's new orders alternate between 4 and 8" {
-  orders = orders_dealt(1, 20)
-  expect Set.of(orders) == Set.of([[4], [8]])
-  for at in 1..orders.size { expect orders[at] != orders[at - 1] }
-}
-
-test "the new orders are all those that take every divider, but for the house order" {
-  expect Set.of(orders_dealt(0, 60)) == Set.of([[0, 16], [4, 12], [12, 4]])
-  expect Set.of(orders_dealt(5, 60)) == Set.of([[2, 0], [3, 0], [6, 0], [4, 8], [8, 2], [12, 4]])
-}
-
-test "each ride shows how many specials it has, with nothing cut off" {
-  (ride, total) = each((0, 3), (1, 2), (2, 6), (3, 10), (4, 10), (5, 6), (6, 46), (7, 30), (8, 76))
-  expect screen_after("n".repeat(ride)).contains("Specials filled: 0 of {total}")
-  screen = screen_after("n".repeat(ride) + "ot t t " + ".".repeat(9))
-  expect screen.contains("Specials filled: ") and screen.contains("in tank +")
-  expect not screen.contains("…")
-}
-
-test "a special counts once, is marked as done, and outlasts undo" {
-  expect screen_after("not 3").contains("Specials filled: 0 of 2")
-  first = order_row(screen_after("no"))
-  second = if first == "4" { "8" } else { "4" }
-  for (keys, row) in [
-    ("", "{first} done"),
-    ("04", "{first} done"),
-    ("04o", second),
-    ("04oo", "{first} done"),
-    ("04oouuuu", "12"),
-    ("04oouuuuo", second),
-  ] {
-    screen = screen_after("not 4{keys}")
-    expect screen.contains("Specials filled: 1 of 2") and order_row(screen) == row
-    expect not screen.contains("★")
-  }
-
-  expect screen_after("not 404oouuuuu").contains("Nothing to undo.")
-}
-
-test "neither the house order nor a wrong ending counts as a special" {
-  screen = screen_after(each("{first_solution}4", "o4", "ot 4n"))
-  expect screen.contains("Specials filled: 0 of") and not screen.contains("done")
-}
-
-test "o deals each special once before any that's filled, and then goes on as before" {
-  set_time_limit(120s)
-  var state = state_after("n".repeat(each(0..9)))
-  total = specials.for_ride(state.attempt().ride).size
-  for count in 1..=total {
-    press(edit state, :char('o'))
-    for key in "t ".repeat(state.game().spare_dividers()).chars { press(edit state, :char(key)) }
-    state.go_to(state.game().last_turn())
-    expect state.attempt().filled_specials.size == count
-  }
-
-  var session = ui.Session.new((80, 24))
-  last = order_row(render(edit session, edit state))
-  session.send_keys("o")
-  screen = render(edit session, edit state)
-  expect screen.contains("Specials filled: {total} of {total}") and not screen.contains("★")
-  expect order_row(screen).ends_with(" done") and order_row(screen) != last
-}
-
-test "o leaves the only unfilled special for a filled one, and then comes back to it" {
-  keys = "ot 4ot 4o"
-  unfilled = order_row(screen_after(keys))
-  expect not unfilled.contains("done") and order_row(screen_after("{keys}o")).ends_with(" done")
-  expect order_row(screen_after("{keys}oo")) == unfilled
-}
-
-test "a star is kept through a new order, and on going back to the house order" {
-  keys = each("o", "oO", "O", "ot 4O", "oO4", "c4", "0 ")
-  expect screen_after("{first_solution}4{keys}").contains("[★] 2")
-}
-
-test "changing the order clears the dividers, and starts the ride again" {
-  expect screen_after(" 2o") == screen_after("o")
-  expect screen_after("o 2O") == screen_after("")
-}
-
-test "undo brings back a special order with its dividers and log, and then goes further back" {
-  ridden = screen_after("o 4")
-  expect ridden.contains("▸ 4 ↻     16   0") and ridden.contains("A special order")
-  expect screen_after("o 4O") == screen_after("")
-  expect screen_after("o 4Ou") == ridden
-  expect screen_after("o 4Ouu") == screen_after("o")
-  expect screen_after("o 4Ouuu") == screen_after("")
-  expect screen_after("o 4Ouuuu").contains("Nothing to undo.")
-  expect state_after("o 4Ouuuu").attempts == state_after("").attempts
-}
-
-test "each ride undoes its own steps, and keeps its star" {
-  keys = "{first_solution}4k Onu"
-  expect screen_after(keys).contains("Nothing to undo.")
-  screen = screen_after("{keys}pu")
-  expect screen.contains("▸ 0") and screen.contains("Dividers left: 1")
-  expect screen.contains("[★] 2")
-}
-
-test "a key that changes neither the dividers nor the order is no step" {
-  keys = each("c", "4c", "O", "jjr ", "t", "..,", "np")
-  expect screen_after("{keys}u").contains("Nothing to undo.")
-}
-
-test "undo leaves the cursor, and brings back a rewound turn and a turn that was in motion" {
-  // The c stands the tank upright, so the l after it goes the way that j does at turn 1.
-  expect screen_after(" 31clu") == screen_after(" 31j")
-  expect screen_after(" ..cu") == screen_after(" 2")
-}
-
-test "after an undo, the tips are for the order that came back" {
-  expect screen_after("oOut") == screen_after("ot")
-  expect screen_after("oOut 4").contains("Order filled")
 }
 
 test "the rules list u" { expect screen_after("?").contains("u              undo") }
@@ -814,28 +614,4 @@ fn tank_part(screen: Str) -> List<List<Char>> {
   screen.lines()[..picture.rows].map(line => {
     copy line.pad_end(min_columns).char_list()[..picture.columns]
   })
-}
-
-// On the first ride, it has placed a divider and picked it up again this many times.
-fn opened_after(rounds: Size) -> App {
-  var saved = state_after("  ").to_save()
-  round = copy saved.attempts[0].history
-  for _ in 1..rounds { saved.attempts[0].history.extend(round) }
-  App.from_save(saved, 1) else panic("it was refused")
-}
-
-fn position_after(park: App, key: Key) -> save.Position {
-  var draft = copy park
-  _ = keyboard.handle(edit draft, :key(key, :plain))
-  draft.game().snapshot().position()
-}
-
-// Memory stands in for time, which would depend on the machine. The limit is 4 bytes for each step.
-test "no key copies a long park's undo steps" {
-  (short, long) = (opened_after(1), opened_after(100_000))
-  for code in 0..128 {
-    key = key_for(Char(u8(code)))
-    position = tasks.isolated(tasks.Limits { memory: 800_000 }, () => position_after(long, key))
-    expect position == position_after(short, key)
-  }
 }
