@@ -3,10 +3,9 @@ import random
 import extra/term_ui as ui
 import /src/app { App }
 import /src/game { Game }
-import /src/grid { Edge }
 import /src/keyboard { press }
 import /src/save
-import /src/specials
+import ./account { Account, Progress }
 import ./player { key_for, render, settled }
 
 const all_keys = "hjklr ctu.,npoOe?0123456789\r\x1b\x7f"
@@ -67,32 +66,9 @@ test "quitting and starting again, at any point, changes nothing" (seed: u64) {
   }
 }
 
-// What the keys should have done to one ride.
-data Progress {
-  dividers: Set<Edge> = Set(),
-  turn: Int = 0,
-  furthest_turn: Int = 0,
-  has_star: Bool = false,
-  filled_specials: Set<List<Size>> = Set(),
-}
-
-fn Progress.restart(edit self, take dividers: Set<Edge>) {
-  self = Progress { dividers, has_star: @has_star, filled_specials: @filled_specials }
-}
-
-// Follows a key on the order line, and returns the amounts that it enters, if any.
-fn type_into(edit line: Text?, sent: Char) -> List<Size>? {
-  edit text = line else return none
-  if sent is '0'..='9' | ' ' and text.size < 20 { text.push_char(sent) }
-  if sent is ',' | '\t' and text.size < 20 { text.push(' ') }
-  if sent == '\x7f' { _ = text.pop() }
-  amounts = text.split(' ').filter_map(word => Size.of(try word.to_int()))
-  if sent is '\r' | '\x1b' { line = none }
-  if sent == '\r' { amounts } else { none }
-}
-
 fn progress_of(attempt: app.Attempt) -> Progress {
   Progress {
+    order: attempt.game.puzzle.order,
     dividers: Set.of(attempt.game.dividers),
     turn: attempt.game.turn,
     furthest_turn: attempt.game.furthest_turn,
@@ -103,87 +79,28 @@ fn progress_of(attempt: app.Attempt) -> Progress {
 
 test "the keys play as a plain account of the rules does" (seed: u64) {
   var rng = random.new(seed), state = App.new(seed)
-  var park = List.filled(9, Progress {}), current = rng.below(9)
-  var steps = List.filled(9, List<(Progress, Game)>())
-  var line: Text? = none
-  state.change_ride(current)
-  for sent in random_keys(edit rng).chars {
-    (before, cursor) = (state.game().puzzle, state.cursor)
-    (track, house_order) = (before.course, state.attempt().ride.puzzle.order)
-    game_before = copy settled(state).game()
-    press(edit state, key_for(sent))
+  var expected = Account.new(current: rng.below(9))
+  state.change_ride(expected.current)
 
-    // On the order line a key is like x, which does nothing, unless it takes an order.
-    key = if line is none { sent } else { 'x' }
-    entered = type_into(edit line, sent)
-    is_taken = entered is some(order)
-      and order != before.order
-      and specials.listed_for(state.attempt().ride.name).any(listed => listed.order == order)
-    edit progress = park[current]
-    progress_before = copy progress
-    match key {
-      ' ' => if progress.dividers.has(cursor) {
-        progress.restart(progress.dividers.difference(Set.of([cursor])))
-      } else if not track.walls.has(cursor) and progress.dividers.size < before.solution.size {
-        progress.restart(progress.dividers.union(Set.of([cursor])))
-      }
-      'c' | 'o' => progress.restart(Set())
-      'e' => line = ""
-      'x' => if is_taken { progress.restart(Set()) }
-      'O' => if before.order != house_order { progress.restart(Set()) }
-      'u' => if steps[current].pop() is some((earlier, earlier_game)) {
-        progress = Progress {
-          ..earlier,
-          has_star: progress.has_star,
-          filled_specials: progress.filled_specials,
-        }
-
-        expect state.game() == earlier_game and state.cursor == cursor
-      } else {
-        expect state.notice == "Nothing to undo." and state.game() == game_before
-      }
-      '.' => progress.turn = min(progress.turn + 1, track.turns.size)
-      ',' => progress.turn = max(progress.turn - 1, 0)
-      'n' => current = (current + 1) % 9
-      'p' => current = (current + 8) % 9
-      else => if key.to_digit(10) is some(turn) and turn <= track.turns.size {
-        progress.turn = turn
-      }
-    }
-
-    is_step = match key {
-      ' ' | 'c' => progress.dividers != progress_before.dividers
-      'o' => true
-      'O' => before.order != house_order
-      else => is_taken
-    }
-
-    if is_step { steps[current].push((progress_before, game_before)) }
-    progress.furthest_turn = max(progress.furthest_turn, progress.turn)
-    if key != 'u' and progress.turn == track.turns.size and before.order == house_order {
-      if track.served(progress.dividers.keys()) == house_order { progress.has_star = true }
-    }
-
-    if key is '.' | '0'..='9'
-        and progress.turn == track.turns.size
-        and before.order != house_order {
-      if track.served(progress.dividers.keys()) == before.order {
-        progress.filled_specials.add(before.order)
-      }
-    }
-
-    finished = settled(state)
-    expect finished.current == current
-    expect finished.attempts.map(attempt => progress_of(attempt)) == park
+  // For each ride, the whole game just before each step, which an undo has to bring back.
+  var earlier_games = List.filled(9, List<Game>())
+  for key in random_keys(edit rng).chars {
+    (before, cursor) = (copy settled(state).game(), state.cursor)
+    press(edit state, key_for(key))
+    order = state.game().puzzle.order
     if key == 'o' {
-      expect not [before.order, house_order].has(state.game().puzzle.order)
+      expect not [before.puzzle.order, state.attempt().ride.puzzle.order].has(order)
     }
 
-    if key == 'O' { expect state.game().puzzle.order == house_order }
-    if key == 'x' {
-      expect state.game().puzzle.order == if is_taken { entered } else { before.order }
+    edit games = earlier_games[state.current]
+    match expected.follow(key, cursor, dealt: order) {
+      :took_step => games.push(before)
+      :undid_step => expect games.pop() == state.game() and state.cursor == cursor
+      :had_nothing_to_undo => expect state.notice == "Nothing to undo." and state.game() == before
+      :left_steps_alone => {}
     }
 
-    expect state.order_line?.text == line
+    expect settled(state).attempts.map(attempt => progress_of(attempt)) == expected.progress
+    expect state.current == expected.current and state.order_line?.text == expected.line
   }
 }
