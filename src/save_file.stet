@@ -43,10 +43,8 @@ pub type SaveFile {
 pub fn open(path: Path, folder: Path, seed: u64) -> (SaveFile, App) {
   claim never uses files except [files.read, io.make_folders, io.lock]
 
-  if path.display().ends_with("/") { fail io.error(path, :is_folder) }
-  if on_disk(() => io.stat(path)) is some(stat) and stat.kind is not :file {
-    fail io.error(path, if stat.kind is :folder { :is_folder } else { :not_file })
-  }
+  // This comes first, so that no folder or lock is made for what can't be a save.
+  on_disk(() => refuse_unless_file(path))
 
   var file = SaveFile { path, folder, target: on_disk(() => target_of(path)) }
   file.reserve()
@@ -67,9 +65,27 @@ fn on_disk<R: Owned>(step: concurrent fn() -> R fails io.Error | Refusal) -> R {
 
 fn target_of(path: Path) -> Text { file_details.resolve_link(path).display() }
 
-// Returns none if the file is missing. What isn't a file is refused, since reading a pipe or a
-// device might never end.
+// This is the one test for "that isn't a file". It follows links, and is none if they lead to a
+// file or to nothing.
+fn why_not_file(path: Path) -> io.Error? {
+  if path.display().ends_with("/") { return io.error(path, :is_folder) }
+  match (try io.stat(path)).kind {
+    :file => none
+    :folder => io.error(path, :is_folder)
+    else => io.error(path, :not_file)
+  }
+}
+
+// Reading a pipe or a device might never end.
+fn refuse_unless_file(path: Path) {
+  if why_not_file(path) is some(reason) { fail reason }
+}
+
+// Returns none if the file is missing.
 fn read_contents(path: Path) -> List<u8>? {
+  refuse_unless_file(path)
+
+  // Unlike `io.open`, this won't wait on a pipe that has arrived since.
   opened = file_details.open_regular_file(path) catch io.Error { reason: :missing, .. } {
     return none
   }
@@ -111,33 +127,11 @@ pub fn SaveFile.write(edit self, contents: [u8]) {
   ]
 
   if contents.size > max_size { fail Refusal.too_large }
-  (path, target) = (@path, @target)
-  found = on_disk(() => {
-    bytes = read_contents(path)
-
-    // A link that leads nowhere isn't a file either, unless the game was started through it.
-    if bytes is none and io.exists(path) and target_of(path) != target {
-      fail io.error(path, :not_file)
-    }
-
-    file_changes.Snapshot { bytes }
-  })
-
-  if found.bytes is some(held) {
-    if @known != held and not @unconfirmed.has(sha256.sha256(held)) {
-      fail io.error(path, :changed)
-    }
-
-    if held == contents and @unconfirmed.is_empty() { return }
-  }
-
+  found = @snapshot_if_own()
+  if found.bytes == contents and @unconfirmed.is_empty() { return }
   if found.bytes is none or @lock is none { @reserve() }
 
-  // This reads the file again, and would wait on a pipe that had arrived in the meantime.
-  tasks.cancel_when(
-    () => on_disk(() => found.replace_if_unchanged(path, contents)),
-    () => wait_until_not_file(path),
-  ) catch e {
+  replace_or_give_up(@path, found, contents) catch e {
     @unconfirmed.add(sha256.sha256(contents))
     fail e
   }
@@ -145,11 +139,43 @@ pub fn SaveFile.write(edit self, contents: [u8]) {
   (@known, @unconfirmed) = (contents, Set())
 }
 
-// Returns once something that isn't a file has this path, or the task is canceled.
+// The game never writes over what it didn't read or write, and this is where that's decided. It
+// returns what's in the file's place if the game may replace that, and fails if not.
+fn SaveFile.snapshot_if_own(self) -> file_changes.Snapshot {
+  path = @path
+  bytes: List<u8>? = match take on_disk(() => look_at(path)) {
+    :nothing => none
+    // The game was started through this link, and its save is yet to be made or has been removed.
+    :broken_link(target) if target == @target => none
+    :broken_link(_) => fail io.error(path, :not_file)
+    :file(held) if @known == held or @unconfirmed.has(sha256.sha256(held)) => held
+    :file(_) => fail io.error(path, :changed)
+  }
+
+  file_changes.Snapshot { bytes }
+}
+
+type Occupant = nothing | broken_link(target: Text) | file(List<u8>)
+
+fn look_at(path: Path) -> Occupant {
+  if take read_contents(path) is some(held) { return :file(held) }
+  if io.exists(path) { :broken_link(target_of(path)) } else { :nothing }
+}
+
+// Replacing reads the file again, and would wait on a pipe that had arrived in the meantime. So
+// it's given up as soon as the path has something that isn't a file.
+fn replace_or_give_up(path: Path, found: file_changes.Snapshot, contents: [u8]) {
+  tasks.cancel_when(
+    () => on_disk(() => found.replace_if_unchanged(path, contents)),
+    () => wait_until_not_file(path),
+  )
+}
+
+// This also returns if the task is canceled.
 fn wait_until_not_file(path: Path) {
   while tasks.sleep(100ms) is :woke {
     // If the disk is failing, the write will say so itself.
-    seen = on_disk(() => io.stat(path)) catch _ { none }
-    if seen is some(stat) and stat.kind is not :file { return }
+    reason = on_disk(() => why_not_file(path)) catch _ { none }
+    if reason is not none { return }
   }
 }
