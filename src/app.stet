@@ -92,11 +92,9 @@ fn Attempt.from_saved(saved: SavedAttempt, take ride: Ride) -> Attempt? {
 
   // Making a puzzle rides its layout, so each is made once, and only if it's needed.
   needed = Set.of(saved.history.map(position => position.order) + [saved.present.order])
-  var puzzles: List<Frozen<Puzzle>> = [Frozen.of(ride.puzzle)]
-  for special in dealt {
-    if needed.has(special.order) {
-      puzzles.push(Frozen.of(Puzzle.new(ride.puzzle.course, special.layout)))
-    }
+  var puzzles = List<Frozen<Puzzle>>()
+  for order in needed {
+    puzzles.push(Frozen.of(try specials.puzzle_for(ride, order)))
   }
 
   var history = Stack.new<Snapshot>()
@@ -260,10 +258,7 @@ pub fn App.take_order(edit self, order: [Size]) {
 
   edit attempt = @attempts[@current]
   if order == attempt.game.puzzle.order { return }
-  if order == attempt.ride.puzzle.order { return @take_house_order() }
-
-  listed = specials.for_ride(attempt.ride).filter(special => special.order == order)
-  match attempt.ride.puzzle.with_order(order, listed.map(special => special.layout)) {
+  match specials.puzzle_for(attempt.ride, order) {
     some(chosen) => attempt.change_to(Game.new(chosen))
     none => @notice = no_such_order
   }

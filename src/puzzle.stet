@@ -52,11 +52,3 @@ pub fn Puzzle.with_new_order(
 
   none
 }
-
-// Returns the puzzle for this order on the same course. It's none if none of these layouts serves
-// it.
-pub fn Puzzle.with_order(self, order: [Size], layouts: [List<Edge>]) -> Puzzle? {
-  claim if result is some(chosen) { chosen.order == order and identical(chosen.course, @course) }
-
-  Puzzle.new(@course, try layouts.first_where(layout => @course.served(layout) == order))
-}

@@ -1,30 +1,52 @@
-// The layouts that new orders come from: one for each order that takes all of a ride's dividers.
+// Where orders come from. A ride has its house order, and its specials: each other order that takes
+// all of its dividers.
 //
 // Finding them means riding every layout, which takes seconds, so they're listed in specials.txt.
 // test/specials.stet checks that list, and says how to write it again when a ride changes.
 import ./grid { Edge }
+import ./puzzle { Puzzle }
 import ./rides { Ride }
 
 // Each line has a ride's name, a layout and the order that it serves, as in `Name | 6,7 9,4 | 8 4`.
 pub const listing: Str = embed "specials.txt"
 
-pub data Special { layout: List<Edge>, order: List<Size> }
+// A line of the list. Each ride's house order has one too.
+pub data Listed { ride_name: Text, layout: List<Edge>, order: List<Size> }
 
-// Returns all that `o` can deal on this ride.
-pub fn for_ride(ride: Ride) -> List<Special> {
-  listed_for(ride.name).filter(special => special.order != ride.puzzle.order)
+const all_listed: List<Listed> = listing.lines().map(line => read_line(line))
+
+pub fn listed_for(ride_name: Str) -> List<Listed> {
+  all_listed.filter(listed => listed.ride_name == ride_name)
 }
 
-// One of these has the house order.
-pub fn listed_for(ride_name: Str) -> List<Special> {
-  listing.lines().filter_map(line => {
-    (layout, order) = (try line.strip_prefix("{ride_name} |")).cut('|')
-    amounts = (order else panic("each line has an order")).words()
-    Special {
-      layout: layout.words().map(word => read_edge(word) else panic("an edge is written as 6,7")),
-      order: amounts.map(word => read_amount(word) else panic("an amount is a whole number")),
-    }
-  })
+// Returns this ride's specials, which are all that `o` can deal.
+pub fn for_ride(ride: Ride) -> List<Listed> {
+  listed_for(ride.name).filter(listed => listed.order != ride.puzzle.order)
+}
+
+// Returns the puzzle for an order that's dealt, typed or saved, or none if the ride doesn't have
+// it.
+pub fn puzzle_for(ride: Ride, order: [Size]) -> Puzzle? {
+  claim if result is some(found) {
+    found.order == order and identical(found.course, ride.puzzle.course)
+  }
+
+  if order == ride.puzzle.order { return ride.puzzle }
+  special =
+    try all_listed.first_where(listed => listed.ride_name == ride.name and listed.order == order)
+  found = Puzzle.new(ride.puzzle.course, special.layout)
+
+  // The list is only tested, so the claim rests on this check of what the layout really serves.
+  if found.order == order { found } else { none }
+}
+
+fn read_line(line: Str) -> Listed {
+  [name, layout, order] = line.split('|').list() else panic("each line has three parts")
+  Listed {
+    ride_name: name.trim(),
+    layout: layout.words().map(word => read_edge(word) else panic("an edge is written as 6,7")),
+    order: order.words().map(word => read_amount(word) else panic("an amount is a whole number")),
+  }
 }
 
 fn read_amount(word: Str) -> Size? { Size.of(try word.to_int()) }
