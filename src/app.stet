@@ -211,17 +211,14 @@ pub fn App.is_on_board(self) -> Bool { not @is_showing_rules and @order_line is 
 // Goes this many rides along, wrapping around at either end.
 pub fn App.change_ride(edit self, by: Int) { @current = (@current + by).floor_mod(@attempts.size) }
 
-// Deals an order that hasn't been filled, if there's any besides the present one.
 pub fn App.take_new_order(edit self) {
   // It isn't the house order, so it can't earn the star.
   claim not @attempt().has_house_order()
   claim @game().puzzle.order != (old self).game().puzzle.order
 
   edit attempt = @attempts[@current]
-  others = specials.for_ride(attempt.ride).filter(other => other.order != attempt.game.puzzle.order)
-  unfilled = others.filter(other => not attempt.filled_specials.has(other.order))
-  layouts = (if unfilled.is_empty() { others } else { unfilled }).map(special => special.layout)
-  fresh = attempt.game.puzzle.with_new_order(attempt.ride.puzzle.order, layouts, edit @rng)
+  present = attempt.game.puzzle.order
+  fresh = specials.deal(attempt.ride, present, attempt.filled_specials, edit @rng)
     else panic("every ride has at least two special orders")
   attempt.change_to(Game.new(fresh))
 }

@@ -53,8 +53,7 @@ test "a new order is won by its layout" {
   park = rides.all()
   var rng = random.new(3)
   ride = park[each(0..park.size)]
-  fresh = ride.puzzle.with_new_order(ride.puzzle.order, specials.layouts_for(ride.name), edit rng)
-    else panic("no new order")
+  fresh = specials.deal(ride, ride.puzzle.order, Set(), edit rng) else panic("no new order")
   expect can_be_won(fresh)
 }
 

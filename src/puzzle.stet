@@ -1,5 +1,4 @@
 // A course and an order to fill. Nobody writes an order: it's whatever some layout serves.
-import random
 import ./course { Course }
 import ./grid { Edge }
 
@@ -23,32 +22,7 @@ pub fn Puzzle.new(take course: Course, take solution: List<Edge>) -> Puzzle {
 
 pub fn Puzzle.allowance(self) -> Size { @solution.size }
 
-// Returns a different order for the same course and number of dividers, from one of these layouts
-// at random. It's none if they have no such order.
-pub fn Puzzle.with_new_order(
-  self,
-  house_order: [Size],
-  take layouts: List<List<Edge>>,
-  edit rng: random.Rng,
-) -> Puzzle? {
-  claim if result is some(fresh) {
-    identical(fresh.course, @course)
-      and fresh.allowance() == @allowance()
-      and fresh.order != @order
-      and fresh.order != house_order
-      and fresh.order.sum() > 0
-  }
-
-  // It can't be filled with no dividers.
-  claim if result is some(fresh) { fresh.order != @course.served([]) }
-
-  rng.shuffle(edit layouts)
-  for layout in layouts {
-    fresh = Puzzle.new(@course, layout)
-    is_new = fresh.order != @order and fresh.order != house_order
-    takes_dividers = layout.size == @allowance() and fresh.order != @course.served([])
-    if is_new and takes_dividers and fresh.order.any(amount => amount > 0) { return fresh }
-  }
-
-  none
+// Returns whether it comes with this many dividers, needs at least one and asks for some lemonade.
+pub fn Puzzle.is_worth_dealing(self, allowance: Size) -> Bool {
+  @allowance() == allowance and @order != @course.served([]) and @order.any(amount => amount > 0)
 }

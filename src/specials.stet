@@ -3,6 +3,7 @@
 //
 // Finding them means riding every layout, which takes seconds, so they're listed in specials.txt.
 // test/specials.stet checks that list, and says how to write it again when a ride changes.
+import random
 import ./grid { Edge }
 import ./puzzle { Puzzle }
 import ./rides { Ride }
@@ -24,8 +25,8 @@ pub fn for_ride(ride: Ride) -> List<Listed> {
   listed_for(ride.name).filter(listed => listed.order != ride.puzzle.order)
 }
 
-// Returns the puzzle for an order that's dealt, typed or saved, or none if the ride doesn't have
-// it.
+// Returns the puzzle for an order, whether it's dealt, typed or saved. It's none if the ride has no
+// such order.
 pub fn puzzle_for(ride: Ride, order: [Size]) -> Puzzle? {
   claim if result is some(found) {
     found.order == order and identical(found.course, ride.puzzle.course)
@@ -38,6 +39,33 @@ pub fn puzzle_for(ride: Ride, order: [Size]) -> Puzzle? {
 
   // The list is only tested, so the claim rests on this check of what the layout really serves.
   if found.order == order { found } else { none }
+}
+
+// Deals a special at random, other than the present order. It's one that hasn't been filled, if
+// there's any.
+pub fn deal(ride: Ride, present: [Size], filled: Set<List<Size>>, edit rng: random.Rng) -> Puzzle? {
+  claim if result is some(fresh) {
+    identical(fresh.course, ride.puzzle.course)
+      and fresh.allowance() == ride.puzzle.allowance()
+      and fresh.order != present
+      and fresh.order != ride.puzzle.order
+      and fresh.order.sum() > 0
+  }
+
+  // It can't be filled with no dividers.
+  claim if result is some(fresh) { fresh.order != ride.puzzle.course.served([]) }
+
+  others = for_ride(ride).filter(special => special.order != present)
+  unfilled = others.filter(special => not filled.has(special.order))
+  var choices = if unfilled.is_empty() { others } else { unfilled }
+  rng.shuffle(edit choices)
+  for special in choices {
+    // The list is only tested, so the claims about dividers and lemonade rest on this check.
+    fresh = puzzle_for(ride, special.order) else continue
+    if fresh.is_worth_dealing(ride.puzzle.allowance()) { return fresh }
+  }
+
+  none
 }
 
 fn read_line(line: Str) -> Listed {

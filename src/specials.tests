@@ -5,7 +5,7 @@ fn each_ride() -> Ride {
   park[each(0..park.size)]
 }
 
-pub fn layouts_for(ride_name: Str) -> List<List<Edge>> {
+fn layouts_for(ride_name: Str) -> List<List<Edge>> {
   listed_for(ride_name).map(special => special.layout)
 }
 
@@ -71,4 +71,20 @@ test "every ride has at least two orders that aren't the house order, and ask fo
   ride = each_ride()
   orders = Set.of(layouts_for(ride.name).map(layout => ride.puzzle.course.served(layout)))
   expect orders.count(order => order != ride.puzzle.order and order.sum() > 0) >= 2
+}
+
+test "every ride has new orders, which an empty tank doesn't fill and their layouts do" {
+  set_time_limit(120s)
+  ride = each_ride()
+  var riddle = copy ride.puzzle, rng = random.new(7)
+  for _ in 0..10 {
+    fresh = deal(ride, riddle.order, Set(), edit rng) else panic("no new order")
+    expect fresh.order != riddle.order
+      and fresh.order != ride.puzzle.order
+      and fresh.order.sum() > 0
+    expect Set.of(fresh.solution).size == riddle.allowance()
+    expect fresh.course.served([]) != fresh.order
+    expect fresh.course.served(fresh.solution.reversed()) == fresh.order
+    riddle = fresh
+  }
 }
