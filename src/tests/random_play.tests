@@ -2,6 +2,7 @@
 import random
 import extra/term_ui as ui
 import /src/app { App }
+import /src/attempt { Attempt }
 import /src/game { Game }
 import /src/keyboard { press }
 import /src/save
@@ -66,7 +67,7 @@ test "quitting and starting again, at any point, changes nothing" (seed: u64) {
   }
 }
 
-fn progress_of(attempt: app.Attempt) -> Progress {
+fn progress_of(attempt: Attempt) -> Progress {
   Progress {
     order: attempt.game.puzzle.order,
     dividers: Set.of(attempt.game.dividers),
