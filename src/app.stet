@@ -1,47 +1,13 @@
 // The state of the interface, and what the player can do to it. It knows nothing about the screen.
 import random
 import ./attempt { Attempt }
-import ./game { Game, Snapshot }
+import ./game { Game }
 import ./grid { Edge, Side }
 import ./motion { Motion }
 import ./order_line { OrderLine }
-import ./puzzle { Puzzle }
-import ./rides { Ride }
-import ./save { Save, SavedAttempt }
+import ./rides
+import ./save { Save }
 import ./specials
-import ./stack { Stack }
-
-// Returns none if it holds anything that this ride's rules forbid.
-fn attempt_from(saved: SavedAttempt, take ride: Ride) -> Attempt? {
-  claim if result is some(opened) { opened.is_kept_in(saved) }
-
-  dealt = specials.for_ride(ride)
-  if not saved.filled_specials.all(order => dealt.any(special => special.order == order)) {
-    return none
-  }
-
-  // Making a puzzle rides its layout, so each is made once, and only if it's needed.
-  needed = Set.of(saved.history.map(position => position.order) + [saved.present.order])
-  var puzzles = List<Frozen<Puzzle>>()
-  for order in needed {
-    puzzles.push(Frozen.of(try specials.puzzle_for(ride, order)))
-  }
-
-  var history = Stack.new<Snapshot>()
-  for done, position in saved.history {
-    // So far, it has one step for each saved position.
-    invariant history.items().size == done
-    invariant every at, step in history.items() { step.is_at(saved.history[at]) }
-
-    history.push(try Snapshot.from_position(position, puzzles))
-  }
-
-  game = (try Snapshot.from_position(saved.present, puzzles)).restored()
-
-  // This comes last, since it's only quick once each step is known to have few dividers.
-  if not saved.has_possible_steps(ride.puzzle.order) { return none }
-  Attempt { ride, game, was_won: saved.was_won, filled_specials: saved.filled_specials, history }
-}
 
 pub type App {
   pub readonly attempts: List<Attempt>,
@@ -98,7 +64,14 @@ pub fn App.new(seed: u64) -> App {
   App { attempts, rng: random.new(seed) }
 }
 
-spec fn App.is_kept_in(self, saved: Save) -> Bool {
+// Returns a park as it was left. `restore` checks the parts first.
+pub fn App.resumed(take attempts: List<Attempt>, current: Size, cursor: Edge, seed: u64) -> App {
+  proved require current < attempts.size
+
+  App { attempts, current, cursor, rng: random.new(seed) }
+}
+
+pub spec fn App.is_kept_in(self, saved: Save) -> Bool {
   @current == saved.current
     and @cursor == saved.cursor
     and @attempts.size == saved.attempts.size
@@ -114,19 +87,6 @@ pub fn App.to_save(self) -> Save {
     cursor: @cursor,
     attempts: @attempts.map(attempt => attempt.to_saved()),
   }
-}
-
-// Returns none if the save holds anything that the rules forbid.
-pub fn App.from_save(saved: Save, seed: u64) -> App? {
-  claim if result is some(opened) { opened.is_kept_in(saved) }
-
-  park = rides.all()
-  if saved.attempts.size != park.size or saved.current >= park.size { return none }
-  if not saved.cursor.is_inside() { return none }
-  var attempts = List<Attempt>()
-  for at, ride in park { attempts.push(try attempt_from(saved.attempts[at], ride)) }
-
-  App { attempts, current: saved.current, cursor: saved.cursor, rng: random.new(seed) }
 }
 
 pub fn App.attempt(self) -> read Attempt { @attempts[@current] }

@@ -39,6 +39,20 @@ pub type Snapshot { puzzle: Frozen<Puzzle>, dividers: List<Edge>, turn: Size, fu
   claim every edge in @dividers { @puzzle.course.is_slot(edge) }
   claim grid.has_no_repeats(@dividers)
 
+pub fn Snapshot.new(
+  take puzzle: Frozen<Puzzle>,
+  take dividers: List<Edge>,
+  turn: Size,
+  furthest_turn: Size,
+) -> Snapshot {
+  proved require turn <= furthest_turn <= puzzle.course.turns.size
+  proved require dividers.size <= puzzle.solution.size
+  proved require every edge in dividers { puzzle.course.is_slot(edge) }
+  proved require grid.has_no_repeats(dividers)
+
+  Snapshot { puzzle, dividers, turn, furthest_turn }
+}
+
 pub fn Game.snapshot(self) -> Snapshot {
   claim if result.restored() returns again { identical(again, self) }
 
@@ -69,21 +83,6 @@ pub spec fn Snapshot.is_at(self, position: Position) -> Bool {
 
 pub fn Snapshot.position(self) -> Position {
   Position { order: @puzzle.order, dividers: @dividers, turn: @turn, furthest_turn: @furthest_turn }
-}
-
-// Returns none if none of these puzzles has the position's order, or if its rules forbid the rest.
-pub fn Snapshot.from_position(position: Position, puzzles: [Frozen<Puzzle>]) -> Snapshot? {
-  claim if result is some(found) { found.is_at(position) }
-
-  Position { order, dividers, turn, furthest_turn } = position
-  puzzle = try puzzles.first_where(puzzle => puzzle.order == order)
-  if not turn <= furthest_turn <= puzzle.course.turns.size { return none }
-  if dividers.size > puzzle.allowance() { return none }
-  for at, edge in dividers {
-    if not puzzle.course.is_slot(edge) or dividers[..at].has(edge) { return none }
-  }
-
-  Snapshot { puzzle, dividers, turn, furthest_turn }
 }
 
 pub fn Game.last_turn(self) -> Size { @puzzle.course.turns.size }

@@ -1,5 +1,5 @@
-// What's kept from one sitting to the next, and its bytes. `App.from_save` checks it against the
-// rides.
+// What's kept from one sitting to the next, and its bytes. `decode` only checks that the bytes
+// are intact, and restore.stet checks what they hold.
 import bytes { Bytes }
 import crc
 import ./grid { Edge }
@@ -18,24 +18,6 @@ pub data SavedAttempt {
 
 // All that's needed to build a ride's game again.
 pub data Position { order: List<Size>, dividers: List<Edge>, turn: Size, furthest_turn: Size }
-
-// Returns whether these positions start as a ride does, and each is one step from the last.
-pub fn SavedAttempt.has_possible_steps(self, house_order: [Size]) -> Bool {
-  first = @history.first() else @present
-  if first.order != house_order or not first.dividers.is_empty() { return false }
-  for at, position in @history {
-    if not position.can_step_to(@history.get(at + 1) else @present) { return false }
-  }
-
-  true
-}
-
-fn Position.can_step_to(self, next: Position) -> Bool {
-  if next.dividers.is_empty() { return next.order != @order or not @dividers.is_empty() }
-  is_placing = next.dividers[..next.dividers.size - 1] == @dividers
-  is_picking_up = @dividers.any(edge => next.dividers == @dividers.filter(other => other != edge))
-  next.order == @order and (is_placing or is_picking_up)
-}
 
 // A file has this line, its own size, the body's CRC-32, and then the body.
 const title: Str = "Lemonade Through the Corkscrew save\n"

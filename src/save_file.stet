@@ -6,6 +6,7 @@ import io
 import sha256
 import tasks
 import ./app { App }
+import ./restore
 import ./save
 
 // This has room for about a million undo steps.
@@ -50,7 +51,7 @@ pub fn open(path: Path, folder: Path, seed: u64) -> (SaveFile, App) {
   file.reserve()
   contents = on_disk(() => read_contents(path)) else return (file, App.new(seed))
   saved = save.decode(contents) else fail Refusal.damaged
-  park = App.from_save(saved, seed) else fail Refusal.damaged
+  park = restore.park_from(saved, seed) else fail Refusal.damaged
   file.known = contents
   (file, park)
 }

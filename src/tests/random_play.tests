@@ -5,6 +5,7 @@ import /src/app { App }
 import /src/attempt { Attempt }
 import /src/game { Game }
 import /src/keyboard { press }
+import /src/restore
 import /src/save
 import ./account { Account, Progress }
 import ./player { key_for, render, settled }
@@ -51,7 +52,7 @@ test "quitting and starting again, at any point, changes nothing" (seed: u64) {
   straight.change_ride(rng.below(9))
   for key in random_keys(edit rng).chars {
     saved = save.decode(settled(straight).to_save().encode()) else panic("it can't be read")
-    var again = App.from_save(saved, seed) else panic("it was refused")
+    var again = restore.park_from(saved, seed) else panic("it was refused")
     expect again.attempts == settled(straight).attempts
 
     // A half-typed line isn't saved, so it's typed again.

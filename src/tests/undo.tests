@@ -3,6 +3,7 @@ import tasks
 import extra/tui { Key }
 import /src/app { App }
 import /src/keyboard
+import /src/restore
 import /src/save
 import ./player { first_solution, key_for, screen_after, state_after }
 
@@ -46,7 +47,7 @@ fn opened_after(rounds: Size) -> App {
   var saved = state_after("  ").to_save()
   round = copy saved.attempts[0].history
   for _ in 1..rounds { saved.attempts[0].history.extend(round) }
-  App.from_save(saved, 1) else panic("it was refused")
+  restore.park_from(saved, 1) else panic("it was refused")
 }
 
 fn position_after(park: App, key: Key) -> save.Position {
