@@ -1,4 +1,5 @@
-// The state of the interface, and what the player can do to it. It knows nothing about the screen.
+// The player's park, and what they can do to it. An App has their attempt at each ride, and the
+// state of the interface. It knows nothing about the screen.
 import random
 import ./attempt { Attempt }
 import ./game { Game }
@@ -29,10 +30,10 @@ pub type App {
   // No action takes a star away, or gives one for anything but filling the house order.
   claim every method {
     @attempts.size == old @attempts.size and every at, before in old @attempts {
-      if before.was_won {
-        @attempts[at].was_won
+      if before.has_star {
+        @attempts[at].has_star
       } else {
-        not @attempts[at].was_won or @attempts[at].deserves_star()
+        not @attempts[at].has_star or @attempts[at].deserves_star()
       }
     }
   }
@@ -57,7 +58,7 @@ pub type App {
 // The seed chooses the new orders.
 pub fn App.new(seed: u64) -> App {
   claim every attempt in result.attempts {
-    not attempt.was_won and attempt.filled_specials.is_empty()
+    not attempt.has_star and attempt.filled_specials.is_empty()
   }
 
   attempts = rides.all().map(ride => Attempt { ride, game: Game.new(ride.puzzle) })
@@ -237,7 +238,7 @@ pub fn App.undo(edit self) {
 pub fn App.go_to(edit self, turn: Size) {
   // Filling the house order always earns the star.
   claim if turn <= (old self).game().last_turn() {
-    @game().turn == turn and if @attempt().deserves_star() { @attempt().was_won }
+    @game().turn == turn and if @attempt().deserves_star() { @attempt().has_star }
   }
 
   // Filling a special order always counts.
@@ -255,7 +256,7 @@ pub fn App.go_to(edit self, turn: Size) {
   attempt.game.go_to(turn)
   if not attempt.game.is_won() { return }
   if attempt.has_house_order() {
-    attempt.was_won = true
+    attempt.has_star = true
   } else {
     attempt.filled_specials.add(attempt.game.puzzle.order)
   }

@@ -1,4 +1,4 @@
-import ./puzzle
+import ./puzzle { Puzzle }
 
 // It's on this ride, at turn 2, with one divider placed.
 fn under_way(ride: Size) -> App {
@@ -18,7 +18,7 @@ test "every special can be asked for, in one step, and has the layout that o dea
     var state = copy before
     state.take_order(special.order)
     expect state.game().puzzle.order == special.order and state.notice == ""
-    expect state.game() == Game.new(puzzle.Puzzle.new(ride.puzzle.course, special.layout))
+    expect state.game() == Game.new(Puzzle.new(ride.puzzle.course, special.layout))
     state.undo()
     expect state.attempts == before.attempts
   }

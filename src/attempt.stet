@@ -7,7 +7,7 @@ import ./stack { Stack }
 pub data Attempt {
   ride: Ride,
   game: Game,
-  was_won: Bool = false,
+  has_star: Bool = false,
   filled_specials: Set<List<Size>> = Set(),
   // The game as it was just before each step. It isn't a List, since term_ui copies the state for
   // every key and frame.
@@ -53,7 +53,7 @@ pub spec fn Attempt.remembers(self, earlier: Attempt) -> Bool {
 
 // The two have the same star, filled specials, game and undo steps.
 pub spec fn Attempt.is_kept_in(self, saved: SavedAttempt) -> Bool {
-  @was_won == saved.was_won
+  @has_star == saved.was_won
     and @filled_specials == saved.filled_specials
     and @game.puzzle.order == saved.present.order
     and @game.dividers == saved.present.dividers
@@ -67,7 +67,7 @@ pub fn Attempt.to_saved(self) -> SavedAttempt {
   claim @is_kept_in(result)
 
   SavedAttempt {
-    was_won: @was_won,
+    was_won: @has_star,
     filled_specials: @filled_specials,
     history: @history.to_list().map(step => step.position()),
     present: @game.snapshot().position(),

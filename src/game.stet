@@ -1,4 +1,10 @@
-// One attempt at a puzzle: the player's dividers, and how far along the ride they are.
+// A puzzle in play: the player's dividers, and how far along the ride they are.
+//
+// That's held in three forms, each of which leaves out what can be worked out again:
+// - A `Game` is what's being played. It has the tank at every stop, so that any turn can be shown.
+// - A `Snapshot` is an undo step. It drops the stops, which take far more memory than the rest.
+// - A `save.Position` is what's in the file. It also drops the puzzle, and keeps just its order.
+//   It's plain data that may break the rules, so only restore.stet makes a Snapshot from one.
 import ./course { units_outside_cups }
 import ./flow { square_capacity }
 import ./grid { Edge, Turn }
@@ -32,7 +38,7 @@ pub fn Game.new(take puzzle: Puzzle) -> Game {
   Game { stops: puzzle.course.ride(dividers), puzzle, dividers, turn: 0, furthest_turn: 0 }
 }
 
-// A game without its stops, which take far more memory than the rest and can be ridden again.
+// A game without its stops.
 pub type Snapshot { puzzle: Frozen<Puzzle>, dividers: List<Edge>, turn: Size, furthest_turn: Size }
   claim @turn <= @furthest_turn <= @puzzle.course.turns.size
   claim @dividers.size <= @puzzle.solution.size

@@ -55,8 +55,8 @@ pub fn save_warning() {
 fn progress(state: App) -> List<Run> {
   var runs = List<Run>()
   for at, attempt in state.attempts {
-    mark = if attempt.was_won { "★" } else { "{at + 1}" }
-    style = if attempt.was_won { lemon } else { Style {} }
+    mark = if attempt.has_star { "★" } else { "{at + 1}" }
+    style = if attempt.has_star { lemon } else { Style {} }
     runs.push(Run { text: if at == state.current { "[{mark}]" } else { " {mark} " }, style })
   }
 

@@ -51,7 +51,7 @@ fn attempt_from(saved: SavedAttempt, take ride: Ride) -> Attempt? {
 
   // This comes last, since it's only quick once each step is known to have few dividers.
   if not has_possible_steps(saved, ride.puzzle.order) { return none }
-  Attempt { ride, game, was_won: saved.was_won, filled_specials: saved.filled_specials, history }
+  Attempt { ride, game, has_star: saved.was_won, filled_specials: saved.filled_specials, history }
 }
 
 // Returns none if none of these puzzles has the position's order, or if its rules forbid the rest.

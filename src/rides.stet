@@ -1,4 +1,4 @@
-// The park's rides, from the gentlest to the wildest. `Course.new` explains the drawings, in which
+// The rides, from the gentlest to the wildest. `Course.new` explains the drawings, in which
 // the stars give away a solution.
 import ./course { Course }
 import ./grid { Turn }

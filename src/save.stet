@@ -9,6 +9,7 @@ pub data Save { current: Size, cursor: Edge, attempts: List<SavedAttempt> }
 pub Save is Bytes { is_saved = true }
 
 pub data SavedAttempt {
+  // This is `Attempt.has_star`. The name is part of the save's bytes, so it can't change.
   was_won: Bool,
   filled_specials: Set<List<Size>>,
   // The position just before each step, oldest first.
@@ -16,7 +17,7 @@ pub data SavedAttempt {
   present: Position,
 }
 
-// All that's needed to build a ride's game again.
+// A game as it's saved. The top of game.stet compares it with `Game` and `Snapshot`.
 pub data Position { order: List<Size>, dividers: List<Edge>, turn: Size, furthest_turn: Size }
 
 // A file has this line, its own size, the body's CRC-32, and then the body.

@@ -114,7 +114,7 @@ fn status(state: App) -> (Text, Style) {
   playing = state.game()
   if not state.notice.is_empty() { return (state.notice, panel.lemon) }
   if playing.is_won() {
-    next = if state.attempts.all(attempt => attempt.was_won) {
+    next = if state.attempts.all(attempt => attempt.has_star) {
       "That's every ride in the park! Press o for a new order."
     } else {
       "Press n for the next ride, or o for a new order."

@@ -74,7 +74,7 @@ fn progress_of(attempt: Attempt) -> Progress {
     dividers: Set.of(attempt.game.dividers),
     turn: attempt.game.turn,
     furthest_turn: attempt.game.furthest_turn,
-    has_star: attempt.was_won,
+    has_star: attempt.has_star,
     filled_specials: attempt.filled_specials,
   }
 }
