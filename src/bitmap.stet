@@ -92,7 +92,7 @@ fn character(upper: Paint, lower: Paint) -> (Str, Style) {
 fn Bitmap.shape_at(self, x: Int, y: Int) -> Str {
   (upper, lower) = (@paint_at(x, y), @paint_at(x, y + 1))
   match if Int(upper) > Int(lower) { upper } else { lower } {
-    :wall | :cursor => character(upper, lower).0
+    :wall => character(upper, lower).0
     :divider => {
       is_flat = @paint_at(x - 1, y + 1) is :divider or @paint_at(x + 1, y + 1) is :divider
       if is_flat { "═" } else { "║" }
@@ -101,5 +101,6 @@ fn Bitmap.shape_at(self, x: Int, y: Int) -> Str {
     :stream => "░"
     :guide => "·"
     :nothing | :air | :cup_a | :cup_b | :cup_c => " "
+    :cursor => panic("with no color, the cursor is drawn as arrows and never painted")
   }
 }
