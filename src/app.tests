@@ -1,4 +1,5 @@
 import ./puzzle { Puzzle }
+import ./rides { each_ride_index }
 
 // It's on this ride, at turn 2, with one divider placed.
 fn under_way(ride: Size) -> App {
@@ -12,7 +13,7 @@ fn under_way(ride: Size) -> App {
 }
 
 test "every special can be asked for, in one step, and has the layout that o deals it with" {
-  before = under_way(each(0..9))
+  before = under_way(each_ride_index())
   ride = before.attempt().ride
   for special in specials.for_ride(ride) {
     var state = copy before
@@ -25,7 +26,7 @@ test "every special can be asked for, in one step, and has the layout that o dea
 }
 
 test "asking for the house order is the same as O, and asking for the present order is no step" {
-  var before = under_way(each(0..9))
+  var before = under_way(each_ride_index())
   if each(false, true) {
     before.take_new_order()
     before.toggle_divider()
@@ -40,7 +41,7 @@ test "asking for the house order is the same as O, and asking for the present or
 }
 
 test "an order is refused if no layout fills it, or one with a divider to spare does" {
-  before = under_way(each(0..9))
+  before = under_way(each_ride_index())
   track = before.game().puzzle.course
   too_easy = [track.served([])]
     + if before.game().puzzle.allowance() > 1 {

@@ -1,5 +1,5 @@
 import random
-import ./rides
+import ./rides { each_ride }
 import ./specials
 
 fn first_game() -> Game { Game.new(rides.all()[0].puzzle) }
@@ -7,8 +7,7 @@ fn first_game() -> Game { Game.new(rides.all()[0].puzzle) }
 const open_edge = Edge { x: 4, y: 3 }
 
 test "each ride's own layout wins, in any order, and only at the last turn" {
-  park = rides.all()
-  var game = Game.new(park[each(0..park.size)].puzzle)
+  var game = Game.new(each_ride().puzzle)
   for edge in each(game.puzzle.solution, game.puzzle.solution.reversed()) {
     game.toggle_divider(edge)
   }
@@ -50,9 +49,8 @@ test "rewinding remembers how far the ride went, until a divider is moved" {
 }
 
 test "a new order is won by its layout" {
-  park = rides.all()
   var rng = random.new(3)
-  ride = park[each(0..park.size)]
+  ride = each_ride()
   fresh = specials.deal(ride, ride.puzzle.order, Set(), edit rng) else panic("no new order")
   expect can_be_won(fresh)
 }

@@ -1,8 +1,7 @@
-import ./rides
+import ./rides { each_ride }
 
 test "what the player watches ends just as the stop that's scored, within three seconds" {
-  park = rides.all()
-  riddle = park[each(0..park.size)].puzzle
+  riddle = each_ride().puzzle
   stops = riddle.course.ride(each([], riddle.solution))
   for at, turn in riddle.course.turns {
     var watched = Motion.new(stops[at], turn)

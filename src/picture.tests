@@ -1,5 +1,5 @@
 import random
-import ./rides
+import ./rides { each_ride }
 
 fn text_at(ride: Size, turn: Size) -> Text {
   riddle = rides.all()[ride].puzzle
@@ -23,8 +23,7 @@ test "upside down, the divider holds its pool and the rest is shown leaving the 
 }
 
 test "the numbers in the picture are all that's in the tank, and all that left on that turn" {
-  ride = each(0..rides.all().size)
-  riddle = rides.all()[ride].puzzle
+  riddle = each_ride().puzzle
   var spilled_before = 0
   for stop in riddle.course.ride(riddle.solution.filter(_ => each(true, false))) {
     numbers = text_of(riddle.course, stop).bytes
@@ -94,8 +93,8 @@ fn expect_drawn_level(pixels: Bitmap, stop: Tank, square: Square) {
 
 test "among any dividers, every pool is drawn with one flat surface" (seed: u64, has_color: Bool) {
   var rng = random.new(seed)
-  park = rides.all()
-  track = park[rng.below(park.size)].puzzle.course
+  all_rides = rides.all()
+  track = all_rides[rng.below(all_rides.size)].puzzle.course
   chance = 0.4 * rng.float()
   for stop in track.ride(track.slots().filter(_ => rng.chance(chance))) {
     pixels = paint_tank(track, stop, has_color)

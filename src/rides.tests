@@ -1,9 +1,9 @@
 import ./grid { Edge }
 
-fn each_puzzle() -> Puzzle {
-  rides = all()
-  rides[each(0..rides.size)].puzzle
-}
+// A test that calls either of these runs once for every ride.
+pub fn each_ride_index() -> Size { each(0..all().size) }
+
+pub fn each_ride() -> Ride { all()[each_ride_index()] }
 
 test "the orders are the ones that the rides were designed for" {
   expect all().map(ride => ride.puzzle.order)
@@ -11,13 +11,13 @@ test "the orders are the ones that the rides were designed for" {
 }
 
 test "every ride goes upside down, ends upright, and has a digit key for each turn" {
-  track = each_puzzle().course
+  track = each_ride().puzzle.course
   tilts = track.ride([]).map(stop => stop.tilt().quarters)
   expect tilts.has(2) and tilts.last() == 0 and track.turns.size <= 9
 }
 
 test "the lemonade starts where it's drawn, wherever a divider is put" {
-  track = each_puzzle().course
+  track = each_ride().puzzle.course
   for edge in track.slots() {
     station = track.ride([edge])[0]
     expect track.filled.all(square => station.amount_in([square]) == 4)
@@ -25,7 +25,7 @@ test "the lemonade starts where it's drawn, wherever a divider is put" {
 }
 
 test "every cup is walled in below and at its sides" {
-  track = each_puzzle().course
+  track = each_ride().puzzle.course
   for cup in track.cups {
     for square in cup.squares {
       for side in [grid.Side.left, grid.Side.right, grid.Side.bottom] {
@@ -48,6 +48,6 @@ fn can_fill(riddle: Puzzle, layout: List<Edge>, slots: [Edge], spare: Int) -> Bo
 
 test "no ride can be won with a divider to spare" {
   set_time_limit(120s)
-  riddle = each_puzzle()
+  riddle = each_ride().puzzle
   expect not can_fill(riddle, [], riddle.course.slots(), riddle.allowance() - 1)
 }

@@ -1,9 +1,5 @@
 import ./course { Course }
-
-fn each_ride() -> Ride {
-  park = rides.all()
-  park[each(0..park.size)]
-}
+import ./rides { each_ride }
 
 fn layouts_for(ride_name: Str) -> List<List<Edge>> {
   listed_for(ride_name).map(special => special.layout)

@@ -1,5 +1,6 @@
 // What the screen shows.
 import ./autosave { Autosave }
+import ./rides { each_ride_index }
 import ./tests/player { first_solution, render, screen_after }
 
 test "the first screen shows the order, and hides the turns to come" {
@@ -93,7 +94,7 @@ test "the rules say that progress is saved, and leave the warning that it wasn't
 }
 
 test "the warning that saving failed takes a blank row, on every ride" {
-  keys = "n".repeat(each(0..9)) + "ot t t 4"
+  keys = "n".repeat(each_ride_index()) + "ot t t 4"
   before = screen_after(keys)
   Autosave.set_failing(true)
   after = screen_after(keys)
@@ -102,7 +103,7 @@ test "the warning that saving failed takes a blank row, on every ride" {
 }
 
 test "the line fits under the board, shows where it ends, and says how to take it or cancel" {
-  to_ride = "n".repeat(each(0..9))
+  to_ride = "n".repeat(each_ride_index())
   typed = each("", "4 ", "1234567890 234567890")
   lines = screen_after("{to_ride}e{typed}").lines().map(line => "{line}")
   expect lines[..22] == screen_after(to_ride).lines().map(line => "{line}")[..22]

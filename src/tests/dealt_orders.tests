@@ -1,6 +1,7 @@
 // The orders that o and O bring, and the stars and specials that they count toward.
 import extra/term_ui as ui
 import /src/keyboard { press }
+import /src/rides { each_ride_index }
 import /src/specials
 import ./player { first_solution, order_row, render, screen_after, state_after }
 
@@ -69,7 +70,7 @@ test "neither the house order nor a wrong ending counts as a special" {
 
 test "o deals each special once before any that's filled, and then goes on as before" {
   set_time_limit(120s)
-  var state = state_after("n".repeat(each(0..9)))
+  var state = state_after("n".repeat(each_ride_index()))
   total = specials.for_ride(state.attempt().ride).size
   for count in 1..=total {
     press(edit state, :char('o'))

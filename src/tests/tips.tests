@@ -2,13 +2,14 @@
 import random
 import /src/app { App }
 import /src/keyboard { press }
+import /src/rides { each_ride_index }
 import ./player { screen_after, state_after, steer_to }
 
 const ride_tip = "Tip: your dividers are right. Ride to the end."
 const pick_up_tip = "Tip: pick up the divider at the cursor."
 
 test "following the tips wins" {
-  to_ride = "n".repeat(each(0..9))
+  to_ride = "n".repeat(each_ride_index())
   var keys = to_ride
   for _ in 0..3 {
     if not screen_after("{keys}t").contains("dividers are right") { keys.add("t ") }
