@@ -1,4 +1,5 @@
-import ./grid { Edge }
+import /test/choices { layouts }
+import ./grid
 
 // A test that calls either of these runs once for every ride.
 pub fn each_ride_index() -> Size { each(0..all().size) }
@@ -35,19 +36,9 @@ test "every cup is walled in below and at its sides" {
   }
 }
 
-// Returns whether adding up to `spare` of these slots to the layout can fill the order.
-fn can_fill(riddle: Puzzle, layout: List<Edge>, slots: [Edge], spare: Int) -> Bool {
-  if riddle.course.served(layout) == riddle.order { return true }
-  if spare == 0 { return false }
-  for at, edge in slots {
-    if can_fill(riddle, layout + [edge], slots[at + 1..], spare - 1) { return true }
-  }
-
-  false
-}
-
 test "no ride can be won with a divider to spare" {
   set_time_limit(120s)
   riddle = each_ride().puzzle
-  expect not can_fill(riddle, [], riddle.course.slots(), riddle.allowance() - 1)
+  smaller = layouts(riddle.course.slots(), riddle.allowance() - 1)
+  expect not smaller.any(layout => riddle.course.served(layout) == riddle.order)
 }

@@ -1,4 +1,4 @@
-import ./course { Course }
+import /test/choices { layouts }
 import ./rides { each_ride }
 
 fn layouts_for(ride_name: Str) -> List<List<Edge>> {
@@ -19,27 +19,11 @@ test "a ride's layouts are read from its own lines" {
   expect rides.all().sum(ride => layouts_for(ride.name).size) == listing.lines().size
 }
 
-// Adds all that can be served by adding up to `spare` of these slots to the layout.
-fn add_orders(
-  edit orders: Set<List<Size>>,
-  track: Course,
-  layout: List<Edge>,
-  slots: [Edge],
-  spare: Int,
-) {
-  orders.add(track.served(layout))
-  if spare == 0 { return }
-  for at, edge in slots {
-    add_orders(edit orders, track, layout + [edge], slots[at + 1..], spare - 1)
-  }
-}
-
 test "every listed order takes all of its ride's dividers" {
   set_time_limit(120s)
   ride = each_ride()
   (track, allowance) = (ride.puzzle.course, ride.puzzle.allowance())
-  var too_easy = Set<List<Size>>()
-  add_orders(edit too_easy, track, [], track.slots(), allowance - 1)
+  too_easy = Set.of(layouts(track.slots(), allowance - 1).map(layout => track.served(layout)))
   for layout in layouts_for(ride.name) {
     expect layout.size == allowance and not too_easy.has(track.served(layout))
   }

@@ -1,4 +1,4 @@
-// A helper for the scripts that try every layout.
+// A helper for the tests and scripts that try every layout.
 import /src/grid { Edge }
 
 // Returns every choice of at most this many of the slots.
