@@ -4,24 +4,14 @@ import file_details
 import file_trees
 import io
 import tasks
-import /src/app { App }
-import /src/save { Save }
+import /src/save
+import ./long_save { save_after }
 import ./sitting { Sitting }
 
 const limit = 16_000_000
 
-// On the first ride, it has placed a divider and picked it up again this many times.
-fn park_after(rounds: Size) -> Save {
-  var park = App.new(1)
-  for _ in 0..2 { park.toggle_divider() }
-  var saved = park.to_save()
-  round = copy saved.attempts[0].history
-  for _ in 1..rounds { saved.attempts[0].history.extend(round) }
-  saved
-}
-
 fn most_rounds() -> Size {
-  (small, larger) = (park_after(100_000).encode().size, park_after(100_001).encode().size)
+  (small, larger) = (save_after(100_000).encode().size, save_after(100_001).encode().size)
   100_000 + (limit - small) / (larger - small)
 }
 
@@ -79,8 +69,8 @@ fn put_pipe_during_a_save() {
 
 fn main() {
   rounds = most_rounds()
-  too_large = park_after(rounds + 1).encode()
-  largest = park_after(rounds).encode()
+  too_large = save_after(rounds + 1).encode()
+  largest = save_after(rounds).encode()
   if not largest.size <= limit < too_large.size { panic("the saves aren't at the limit") }
 
   io.save("park", too_large)

@@ -65,7 +65,7 @@ fn main() {
 
   var second = sitting.start()
   second.wait_for("in use")
-  if not exec.wait_for_end(second.child) is :exited(1) { panic("a second game wasn't refused") }
+  second.wait_for_exit(1)
 
   _ = tasks.sleep(2s)
   kill(game)

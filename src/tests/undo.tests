@@ -5,6 +5,7 @@ import /src/app { App }
 import /src/keyboard
 import /src/restore
 import /src/save
+import /test/long_save { save_after }
 import ./player { first_solution, key_for, screen_after, state_after }
 
 test "undo brings back a special order with its dividers and log, and then goes further back" {
@@ -42,12 +43,8 @@ test "after an undo, the tips are for the order that came back" {
   expect screen_after("oOut 4").contains("Order filled")
 }
 
-// On the first ride, it has placed a divider and picked it up again this many times.
 fn opened_after(rounds: Size) -> App {
-  var saved = state_after("  ").to_save()
-  round = copy saved.attempts[0].history
-  for _ in 1..rounds { saved.attempts[0].history.extend(round) }
-  restore.park_from(saved, 1) else panic("it was refused")
+  restore.park_from(save_after(rounds), 1) else panic("it was refused")
 }
 
 fn position_after(park: App, key: Key) -> save.Position {
