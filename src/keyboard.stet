@@ -8,8 +8,13 @@ import ./order_line { OrderLine }
 
 // Returns false to leave the event to term_ui, which is how Ctrl-C, Ctrl-L and Ctrl-Z work.
 pub fn handle(edit state: App, event: Event) -> Bool {
-  // A paste never changes the park.
+  // A paste never changes the park. On the line, nor does any key but Enter or one that has Esc.
   claim event is :key(..) or state.has_park_of(old state)
+  claim if old state.order_line is not none and old state.motion is none {
+    state.has_park_of(old state)
+      or event is :key(:enter, :plain)
+      or (event is :key(_, mods) and mods.has_alt)
+  }
 
   // Esc and a quick key arrive as that key with Alt. That cancels the order line, and the key then
   // does its usual job. Off the line, it does nothing.
