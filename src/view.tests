@@ -15,6 +15,30 @@ test "a ride is won at its last turn, and keeps its star" {
   expect screen_after("{first_solution}4cn").contains("★ [2]")
 }
 
+test "the example in README.md ends on the log that it shows" {
+  var state = App.new(1), session = ui.Session.new((80, 24))
+  session.send_keys("\x1b[C\x1b[C\x1b[C\x1b[B \r\r\r\r")
+  _ = render(edit session, edit state)
+  state.finish_motion()
+  screen = render(edit session, edit state)
+  expect screen.contains("Order filled!") and screen.contains("[★]")
+
+  log = screen.lines()[9..16].map(line => {
+    row = line.char_list()[picture.columns + 1..].map(glyph => "{glyph}").join("")
+    "{row.trim_end()}"
+  })
+
+  expect log.join("\n") == """
+      turn     A   B  rest spill
+      0 ·      0  16     0
+      1 ↻      0  12     4
+      2 ↻      0   8     8
+      3 ↻      2   8     6
+    ▸ 4 ↻      8   8     0
+      order    8   8
+    """
+}
+
 test "a turn plays by itself, and the win waits for the lemonade to stop" {
   var state = App.new(1), session = ui.Session.new((80, 24))
   session.send_keys("{first_solution}3\r")
